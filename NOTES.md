@@ -1,0 +1,23 @@
+# Notes
+
+## Open questions
+- **Which jobs count as "other jobs"?** A cut is only safe among the jobs that it was worked out
+  for. So jobs come in a named batch, and a store takes no new batch until the last has finished.
+  Should a job be able to join a batch that's under way? That would mean cutting less.
+- **May pieces reorder a job's steps?** We assume not. When two steps are rejoined, so are all the
+  steps between them.
+- **May a person read the records in the middle of a batch?** A reader is not one of the jobs, and
+  could tell that a job is half done. So reading is refused then, unless they ask for it.
+
+## Rules that must always hold
+1. When a batch ends, the records are what running its whole jobs one at a time, in some order,
+   would have left.
+2. Every step that may give up, and every step before it, is in its job's first piece. A job that
+   gives up changes nothing.
+3. Once a job's first piece has committed, each remaining piece takes effect exactly once and in
+   order, however often the engine is killed or the command is repeated.
+4. No piece reads or writes a record that another running piece writes, and pieces never wait for
+   each other forever.
+5. A cut is only rejected for a true reason, which the operator is told: a later step that may
+   give up, or a cycle of same-job links and conflicts.
+6. What the engine has reported as committed survives a kill or a power cut.
