@@ -1,0 +1,137 @@
+// Reads expressions such as `(balance.ann - fee) * 3 / 100` and `"Dear {name.ann},\n"`.
+import big
+import scan { Scanner }
+import ./expressions { Divisor, Expression, Name, Term }
+
+pub const name_letters = ascii_set_where(c => c.is_letter() or c.is_digit() or c == '_' or c == '.')
+const digits = ascii_set("0123456789")
+const template_marks = ascii_set("\"\\\{")
+
+// An operator that's waiting for its right side, or an open parenthesis.
+type Pending = parenthesis | operator(term: Term, precedence: Int)
+
+const sum_precedence = 1
+const product_precedence = 2
+const sign_precedence = 3
+
+pub fn parse_name(edit input: Scanner) -> Str {
+  if not (input.skip_to_token() is some(first) and first.is_letter()) {
+    fail input.error("expected a name")
+  }
+
+  input.eat_while(name_letters)
+}
+
+// Reads as much as can belong to one expression. A name that isn't in `variables` is a record's.
+pub fn parse_expression(edit input: Scanner, variables: Set<Text>) -> Expression {
+  var terms = List<Term>(), pending = List<Pending>()
+  loop {
+    parse_prefixes(edit input, edit pending)
+    parse_operand(edit input, variables, edit terms)
+    parse_suffixes(edit input, edit pending, edit terms)
+    (term, precedence) = parse_operator(edit input) else break
+    finish_operators(edit pending, precedence, edit terms)
+    pending.push(:operator(term, precedence))
+  }
+
+  finish_operators(edit pending, sum_precedence, edit terms)
+  if not pending.is_empty() { fail input.error("expected )") }
+  Expression { terms }
+}
+
+fn parse_prefixes(edit input: Scanner, edit pending: List<Pending>) {
+  loop {
+    if input.eat_token("(") {
+      pending.push(:parenthesis)
+    } else if input.eat_token("-") {
+      pending.push(:operator(:negate, sign_precedence))
+    } else {
+      return
+    }
+  }
+}
+
+fn parse_operand(edit input: Scanner, variables: Set<Text>, edit terms: List<Term>) {
+  match input.skip_to_token() {
+    some('"') => parse_template(edit input, variables, edit terms)
+    some('0'..='9') => terms.push(:constant(:number(parse_number(edit input))))
+    some(first) if first.is_letter() => terms.push(parse_load(edit input, variables))
+    else => fail input.error("expected a number, a text or a name")
+  }
+}
+
+// A divisor has to be written out, so that no job can divide by zero after its first piece.
+fn parse_suffixes(edit input: Scanner, edit pending: List<Pending>, edit terms: List<Term>) {
+  loop {
+    if input.eat_token(")") {
+      finish_operators(edit pending, sum_precedence, edit terms)
+      if pending.pop() is none { fail input.error_at(input.offset() - 1, "this ) has no (") }
+    } else if input.eat_token("/") {
+      _ = input.skip_to_token()
+      start = input.offset()
+      divisor =
+        Divisor.of(parse_number(edit input)) else fail input.error_at(start, "can't divide by zero")
+      finish_operators(edit pending, product_precedence, edit terms)
+      terms.push(:divide_by(divisor))
+    } else {
+      return
+    }
+  }
+}
+
+fn parse_operator(edit input: Scanner) -> (Term, Int)? {
+  if input.eat_token("+") { return (:add, sum_precedence) }
+  if input.eat_token("-") { return (:subtract, sum_precedence) }
+  if input.eat_token("*") { return (:multiply, product_precedence) }
+  none
+}
+
+// Emits the operators since the last open parenthesis that bind at least this tightly.
+fn finish_operators(edit pending: List<Pending>, least_precedence: Int, edit terms: List<Term>) {
+  while pending.last() is some(:operator(term, precedence)) and precedence >= least_precedence {
+    terms.push(term)
+    _ = pending.pop()
+  }
+}
+
+fn parse_number(edit input: Scanner) -> big.Integer {
+  written = input.eat_word(digits)
+  number = big.Nat.parse_decimal(written, written.size)
+    else fail input.error("expected a number in digits")
+  number.to_integer()
+}
+
+fn parse_load(edit input: Scanner, variables: Set<Text>) -> Term {
+  name = parse_name(edit input)
+  :load(if variables.has(name) { Name.variable(name) } else { Name.record(name) })
+}
+
+fn parse_template(edit input: Scanner, variables: Set<Text>, edit terms: List<Term>) {
+  input.expect_token("\"")
+  first = terms.size
+  loop {
+    literal = parse_literal(edit input)
+    if not literal.is_empty() { terms.push(:constant(:text(literal))) }
+    if input.eat("\"") { break }
+    if not input.eat("\{") { fail input.error("expected \" to end the text") }
+    terms.push(parse_load(edit input, variables))
+    input.expect_token("}")
+  }
+
+  terms.push(:join(terms.size - first))
+}
+
+// Reads a template as far as its next hole or its end.
+fn parse_literal(edit input: Scanner) -> Text {
+  var literal = ""
+  loop {
+    literal.add(input.eat_until_one_of(template_marks))
+    start = input.offset()
+    if not input.eat("\\") { return literal }
+    match input.next() {
+      some('n') => literal.push('\n')
+      some(mark) if mark is '"' | '\\' | '{' => literal.push_char(mark)
+      else => fail input.error_at(start, `expected \n, \", \\ or \{`)
+    }
+  }
+}

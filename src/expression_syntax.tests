@@ -1,0 +1,105 @@
+import ./expressions { KindError }
+import ./values { Kind, Value }
+
+fn parse(text: Str) -> Expression {
+  var input = scan.new(text)
+  expression = parse_expression(edit input, Set.of(["fee"]))
+  input.expect_end()
+  expression
+}
+
+fn known(name: Name) -> Value? {
+  match name {
+    :variable("fee") => :number(big.Integer.from_int(7))
+    :record("balance.ann") => :number(big.Integer.from_int(100))
+    :record("name.ann") => :text("Ann")
+    else => none
+  }
+}
+
+fn kind_of(text: Str) -> Kind { parse(text).kind(name => known(name)?.kind()) }
+
+fn value_of(text: Str) -> Text {
+  value = parse(text).evaluate(name => known(name) else panic("an unknown name"))
+  expect value.kind() == kind_of(text)
+  value.plain_text()
+}
+
+fn mistake_in(text: Str) -> Text {
+  _ = parse(text) catch e { return "{e.column}: {e.message}" }
+  "none"
+}
+
+test "arithmetic has the usual precedence, and goes from left to right" {
+  expect value_of("balance.ann - fee * 2 - 1") == "85"
+  expect value_of("(balance.ann - fee) * 2") == "186"
+  expect value_of("1 + 7 * 3 / 2 * 2") == "21"
+  expect value_of("2 - -(3 - 5) * -2") == "6"
+}
+
+test "division rounds toward zero" {
+  expect value_of("7 / 2") == "3" and value_of("-7 / 2") == "-3"
+}
+
+test "numbers don't overflow" {
+  expect value_of("9223372036854775807 * 10 + 3") == "92233720368547758073"
+}
+
+test "a text has holes and escapes" {
+  expect value_of(`"Dear {name.ann},\n\"{fee}\" \\ \{é}"`) == "Dear Ann,\n\"7\" \\ \{é}"
+  expect value_of(`""`) == ""
+}
+
+test "variables aren't among the records that an expression reads" {
+  expect parse(`a + fee * "{b}"`).records() == ["a", "b"]
+}
+
+test "what couldn't be evaluated has no kind" {
+  expect kind_of(
+    each("name.ann + 1", "1 * name.ann", `-"1"`, `"{fee}" / 2`)
+  ) fails KindError.arithmetic_on_text
+  expect kind_of(`"{nobody}"`) fails KindError.unknown(:record("nobody"))
+}
+
+test "mistakes are reported with their column" {
+  expect mistake_in("1 +") == "4: expected a number, a text or a name"
+  expect mistake_in("(1") == "3: expected )"
+  expect mistake_in("1)") == "2: this ) has no ("
+  expect mistake_in("1 / 00") == "5: can't divide by zero"
+  expect mistake_in("1 / fee") == "5: expected a number in digits"
+  expect mistake_in(`"a`) == `3: expected " to end the text`
+  expect mistake_in(`"{1}"`) == "3: expected a name"
+  expect mistake_in(`"\t"`) == `2: expected \n, \", \\ or \{`
+}
+
+test "nesting has no limit" {
+  expect value_of("(1+".repeat(50_000) + "0" + ")".repeat(50_000)) == "50000"
+}
+
+type Formula = digit(u8) | sum(Formula, Formula) | difference(Formula, Formula) | third(Formula)
+
+fn Formula.value(self) -> Int {
+  match self {
+    :digit(n) => n
+    :sum(a, b) => a.value() + b.value()
+    :difference(a, b) => a.value() - b.value()
+    :third(a) => a.value() / 3
+  }
+}
+
+fn Formula.written(self) -> Text {
+  match self {
+    :digit(n) => "{n}"
+    :sum(a, b) => "{a.written()} + {b.as_operand()}"
+    :difference(a, b) => "{a.written()} - {b.as_operand()}"
+    :third(a) => "{a.as_operand()} / 3"
+  }
+}
+
+fn Formula.as_operand(self) -> Text {
+  if self is :digit(_) | :third(_) { @written() } else { "({@written()})" }
+}
+
+test "a formula reads back with its value" (formula: Formula) {
+  expect value_of(formula.written()) == "{formula.value()}"
+}
