@@ -1,0 +1,101 @@
+// Reads a batch's file, which has one heading or step on each line. README.md describes it.
+import scan { ParseError, Scanner }
+import ./expression_syntax { name_letters, parse_expression, parse_name }
+import ./jobs { Action, Batch, Comparison, Job, Step }
+
+const title_letters = ascii_set_where(c => name_letters.has(c) or c == '-')
+
+pub data SyntaxError { line: Int, message: Text }
+
+// The job whose steps are being read.
+type Draft { name: Text, line: Int, steps: List<Step> = [], variables: Set<Text> = Set() }
+
+type Parser { batch_name: Text? = none, drafts: List<Draft> = [], job_names: Set<Text> = Set() }
+
+pub fn parse_batch(source: Str) -> Batch {
+  var parser = Parser {}
+  for index, text in source.trim_prefix("\u{feff}").lines() {
+    line = index + 1
+    var input = scan.new(text, scan.Comments { line: "#" })
+    if input.skip_to_token() is none { continue }
+    parser.parse_line(edit input, line) catch ParseError(e) {
+      fail SyntaxError { line, message: "column {e.column}: {e.message}" }
+    }
+  }
+
+  name = parser.batch_name else fail SyntaxError { line: 1, message: "expected `batch NAME`" }
+  var jobs = List<Job>()
+  for draft in take parser.drafts {
+    if draft.steps.is_empty() {
+      fail SyntaxError { line: draft.line, message: "job {draft.name} has no steps" }
+    }
+
+    jobs.push(Job { name: draft.name, steps: draft.steps })
+  }
+
+  Batch { name, jobs }
+}
+
+fn Parser.parse_line(edit self, edit input: Scanner, line: Int) {
+  if @batch_name is none {
+    if not input.eat_keyword("batch", title_letters) { fail input.error("expected `batch NAME`") }
+    @batch_name = parse_title(edit input)
+  } else if input.eat_keyword("job", title_letters) {
+    name = parse_title(edit input)
+    if @job_names.has(name) {
+      fail SyntaxError { line, message: "there's already a job {name}" }
+    }
+
+    @job_names.add(name)
+    @drafts.push(Draft { name, line })
+  } else {
+    edit draft = @drafts.last() else fail input.error("expected `job NAME`")
+    draft.steps.push(Step { line, action: parse_action(edit input, edit draft.variables) })
+  }
+
+  if input.skip_to_token() is not none { fail input.error("expected the end of the line") }
+}
+
+fn parse_title(edit input: Scanner) -> Str {
+  title = input.eat_word(title_letters)
+  if title.is_empty() { fail input.error("expected a name") }
+  title
+}
+
+fn parse_action(edit input: Scanner, edit variables: Set<Text>) -> Action {
+  if input.eat_keyword("set", name_letters) {
+    record = parse_name(edit input)
+    if variables.has(record) {
+      fail input.error_at(input.offset() - record.size, "{record} is a variable, so use `let`")
+    }
+
+    input.expect_token("=")
+    return :set_record(record, parse_expression(edit input, variables))
+  }
+
+  if input.eat_keyword("let", name_letters) {
+    variable = parse_name(edit input)
+    input.expect_token("=")
+    value = parse_expression(edit input, variables)
+    variables.add(variable)
+    return :set_variable(variable, value)
+  }
+
+  for word in ["give", "up", "if"] {
+    if not input.eat_keyword(word, name_letters) {
+      fail input.error("expected `set`, `let`, `give up if` or `job`")
+    }
+  }
+
+  left = parse_expression(edit input, variables)
+  comparison = parse_comparison(edit input)
+  :give_up_if(left, comparison, parse_expression(edit input, variables))
+}
+
+fn parse_comparison(edit input: Scanner) -> Comparison {
+  for comparison in Comparison.all {
+    if input.eat_token(comparison.symbol) { return comparison }
+  }
+
+  fail input.error("expected ==, !=, <, <=, > or >=")
+}
