@@ -1,0 +1,89 @@
+// Finds the steps of each job that lie on a cycle together, in time linear in the batch's size.
+//
+// The graph has a node for each step, job and record. A step has an edge to its job, and to each
+// record on which it has a conflict. Going through a job's node is a same-job link. Going through a
+// record's stands for a chain of conflicts, since the steps that have a conflict on one record are
+// all connected by those. So two steps of a job are on a cycle that has both kinds of edge exactly
+// when their edges to the job are in the same block, or biconnected component.
+import graph { Network }
+import ./conflicts { Conflicts }
+
+// Returns a number for each step of each job. Two steps of a job have the same one if a path that
+// uses none of that job's own links leads from one to the other.
+pub fn cycle_groups(conflicts: Conflicts) -> List<List<Int>> {
+  first_job_node = conflicts.step_count()
+  first_record_node = first_job_node + conflicts.job_count()
+
+  // An edge from a step to its job has the step's number.
+  var edges = List<(Int, Int)>()
+  for job in 0..conflicts.job_count() {
+    for step in conflicts.first_step(job)..conflicts.first_step(job + 1) {
+      edges.push((step, first_job_node + job))
+    }
+  }
+
+  for access in conflicts.accesses {
+    if conflicts.has_conflict(access) {
+      edges.push((access.step, first_record_node + access.record))
+    }
+  }
+
+  blocks = edge_blocks(first_record_node + conflicts.record_count(), edges)
+  List.filled_by(
+    conflicts.job_count(),
+    job => copy blocks[conflicts.first_step(job)..conflicts.first_step(job + 1)],
+  )
+}
+
+// A node of a depth-first search, which is known by its position in the order of visits. `lowest`
+// is the earliest visit that the node or its descendants have an edge to.
+type Visit { node: Size, parent: Size?, lowest: Size, edges_tried: Size = 0 }
+
+// Labels each edge with its block, by Hopcroft and Tarjan's method.
+fn edge_blocks(node_count: Size, edges: [(Int, Int)]) -> List<Int> {
+  network = Network.undirected(node_count, edges) else panic("a batch has under 2^30 accesses")
+  var visits = List<Visit>(), positions = List<Size?>.filled(node_count, none)
+  for root in 0..node_count {
+    if positions[root] is none { search(network, root, edit visits, edit positions) }
+  }
+
+  // The edge above a visit begins a block, unless something below it leads above its parent.
+  var blocks = List<Int>()
+  for position, visit in visits {
+    blocks.push(
+      if visit.parent is some(parent) and visit.lowest < parent { blocks[parent] } else { position }
+    )
+  }
+
+  // Any edge is in the same block as the edge above its deeper end.
+  edges.map(((a, b)) => {
+    (some(first), some(second)) = (positions[a], positions[b]) else panic("all were visited")
+    blocks[max(first, second)]
+  })
+}
+
+// The path back to the root is kept in `visits`, since it may be as long as the batch.
+fn search(network: Network, root: Size, edit visits: List<Visit>, edit positions: [Size?]) {
+  var current = enter(root, none, edit visits, edit positions)
+  loop {
+    visit = visits[current]
+    if network.successors(visit.node).get(visit.edges_tried) is some(neighbor) {
+      visits[current].edges_tried += 1
+      if positions[neighbor] is some(position) {
+        visits[current].lowest = min(visit.lowest, position)
+      } else {
+        current = enter(neighbor, current, edit visits, edit positions)
+      }
+    } else {
+      current = visit.parent else return
+      visits[current].lowest = min(visits[current].lowest, visit.lowest)
+    }
+  }
+}
+
+fn enter(node: Size, parent: Size?, edit visits: List<Visit>, edit positions: [Size?]) -> Size {
+  position = visits.size
+  positions[node] = position
+  visits.push(Visit { node, parent, lowest: position })
+  position
+}

@@ -1,0 +1,41 @@
+import ./batch_syntax { parse_batch }
+import ./sketches { Part, Sketch }
+
+fn groups_in(source: Str) -> List<List<Int>> { cycle_groups(Conflicts(parse_batch(source).jobs)) }
+
+// Whether the two steps of a job that reads a and then b are on a cycle with these other jobs.
+fn is_tied_by(others: Str) -> Bool {
+  groups = groups_in("batch b\njob reader\nlet x = a\nlet y = b\n{others}")[0]
+  groups[0] == groups[1]
+}
+
+test "a cycle needs a writer at each conflict, and may go through several jobs" {
+  expect is_tied_by("job j\nset a = 1\nset b = 1")
+  expect is_tied_by("job j\nset a = c\njob k\nset c = 1\nset b = 1")
+  expect not is_tied_by("")
+  expect not is_tied_by("job j\nlet x = a + b")
+  expect not is_tied_by("job j\nset a = c\njob k\nset b = c")
+}
+
+test "steps are grouped as a plain search would group them" (seed: u32) {
+  sketch = Sketch.from_seed(seed, max_jobs: 6, max_steps: 5)
+  groups = groups_in(sketch.source()).flat_map(job => job)
+  var parts = List<Part>()
+  for job, moves in sketch.jobs {
+    for move in moves { parts.push(Part { job, moves: [move] }) }
+  }
+
+  for a in 0..parts.size {
+    for b in 0..a {
+      if parts[a].job != parts[b].job { continue }
+      expect (groups[a] == groups[b]) == sketch.are_on_a_cycle(parts, a, b)
+    }
+  }
+}
+
+test "a cycle may be as long as the batch" {
+  var others = "job first\nset a = r0\n"
+  for n in 0..20_000 { others.add("job j{n}\nset r{n} = r{n + 1}\n") }
+  expect not is_tied_by(others)
+  expect is_tied_by(others + "job last\nset r20000 = 1\nset b = 1")
+}

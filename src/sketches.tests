@@ -1,0 +1,93 @@
+// Small batches for generated tests, and a slow model of them that's written from SPEC.md. The
+// model calls none of the program's code.
+import random
+
+// A step, as the model sees it. Records are numbers, and each job has one variable.
+pub type Move =
+  | look(record: Int)  // Mixes the record into the variable.
+  | put(record: Int)   // Overwrites the record without reading it.
+  | mix(from: Int, to: Int)
+  | quit_if_even(record: Int)
+
+pub data Sketch { record_count: Int, jobs: List<List<Move>> }
+
+// Generated lists are mostly so tangled that nothing can be cut, or so small that anything can. So
+// a seed picks the number of records too, which gives everything in between.
+pub fn Sketch.from_seed(seed: u32, max_jobs: Int, max_steps: Int) -> Sketch {
+  var rng = random.new(seed), jobs = List<List<Move>>()
+  job_count = rng.between(2, max_jobs)
+  record_count = rng.between(2, job_count * max_steps)
+  for _ in 0..job_count {
+    jobs.push(List.filled_by(rng.between(1, max_steps), _ => {
+      record = rng.below(record_count)
+      match rng.below(10) {
+        0..=3 => Move.look(record)
+        4..=6 => Move.put(record)
+        7..=8 => Move.mix(rng.below(record_count), record)
+        else => Move.quit_if_even(record)
+      }
+    }))
+  }
+
+  Sketch { record_count, jobs }
+}
+
+pub fn Sketch.source(self) -> Text {
+  var source = "batch sketch\n"
+  for number, moves in @jobs {
+    source.add("job j{number}\n")
+    for index, move in moves {
+      has_variable = moves[..index].any(earlier => earlier is :look(_))
+      variable = if has_variable { "v" } else { "{100 + number}" }
+      source.add(match move {
+        :look(r) => "let v = {variable} * 3 + r{r}\n"
+        :put(r) => "set r{r} = {variable} + {index}\n"
+        :mix(from, to) => "set r{to} = r{to} * 5 + r{from} + {variable}\n"
+        :quit_if_even(r) => "give up if r{r} / 2 * 2 == r{r}\n"
+      })
+    }
+  }
+
+  source
+}
+
+pub fn Move.writes(self, record: Int) -> Bool {
+  self is :put(written) | :mix(_, written) and written == record
+}
+
+pub fn Move.touches(self, record: Int) -> Bool {
+  match self {
+    :look(r) | :put(r) | :quit_if_even(r) => r == record
+    :mix(from, to) => from == record or to == record
+  }
+}
+
+// Some consecutive moves of one job.
+pub data Part { job: Int, moves: List<Move> }
+
+fn Sketch.conflict(self, a: Part, b: Part) -> Bool {
+  a.job != b.job and any r in 0..@record_count {
+    any x in a.moves {
+      any y in b.moves {
+        (x.writes(r) and y.touches(r)) or (y.writes(r) and x.touches(r))
+      }
+    }
+  }
+}
+
+// Whether a path leads from one part to another of the same job, without that job's own links. One
+// of those links then closes a cycle that has both kinds of edge.
+pub fn Sketch.are_on_a_cycle(self, parts: [Part], from: Int, to: Int) -> Bool {
+  var reached: List<Int> = [from], next = 0
+  while next < reached.size {
+    part = parts[reached[next]]
+    for index, other in parts {
+      is_linked = other.job == part.job and part.job != parts[from].job
+      if is_linked or @conflict(part, other) { reached.push_unique(index) }
+    }
+
+    next += 1
+  }
+
+  reached.has(to)
+}
