@@ -1,0 +1,93 @@
+// Decides where each job may be cut, and cuts it there.
+import ./conflicts { Conflicts }
+import ./cycles { cycle_groups }
+import ./jobs { Job, Step }
+
+// Whether a job may be cut after some step. The numbers are positions among the job's steps.
+pub type Verdict = cut | may_give_up(step: Size) | on_a_cycle(first: Size, last: Size)
+
+pub type ChoppedJob { pub readonly name: Text, pub readonly pieces: List<List<Step>> }
+  claim @pieces.size > 0 and every piece in @pieces { piece.size > 0 }
+
+  // Only the first piece can give up.
+  claim every number in 1..@pieces.size {
+    every step in @pieces[number] { not step.may_give_up() }
+  }
+
+pub fn chop_all(jobs: [Job]) -> List<ChoppedJob> {
+  groups = cycle_groups(Conflicts(jobs))
+  List.filled_by(jobs.size, number => chop(jobs[number], groups[number]))
+}
+
+// `groups` has a number for each step, which is the same for steps that are on a cycle together.
+pub fn chop(job: Job, groups: [Int]) -> ChoppedJob {
+  require groups.size == job.steps.size
+
+  // The pieces are the job's steps, each once and in order.
+  claim result.name == job.name and result.pieces.flat_map(piece => piece) == job.steps
+
+  var pieces = List<List<Step>>(), start = 0
+  for after, verdict in judge_cuts(job.steps, groups) {
+    if verdict is :cut {
+      pieces.push(copy job.steps[start..after + 1])
+      start = after + 1
+    }
+  }
+
+  pieces.push(copy job.steps[start..])
+  ChoppedJob { name: job.name, pieces }
+}
+
+// Returns a verdict on the cut after each step but the last. A cycle rejects every cut between its
+// two steps, so that a job's steps still run in their order.
+pub fn judge_cuts(steps: [Step], groups: [Int]) -> List<Verdict> {
+  require steps.size > 0, groups.size == steps.size
+  claim result.size == steps.size - 1
+  claim every after, verdict in result { is_justified(verdict, after, steps, groups) }
+
+  last_risk = steps.find_last_where(step => step.may_give_up())
+  group_ends = last_positions(groups)
+  var verdicts = List<Verdict>(), widest = 0  // The step so far whose group goes on the longest.
+  for after in 0..steps.size - 1 {
+    if group_ends[after] > group_ends[widest] { widest = after }
+    verdicts.push(
+      if last_risk is some(risk) and risk > after {
+        :may_give_up(risk)
+      } else if group_ends[widest] > after {
+        :on_a_cycle(widest, group_ends[widest])
+      } else {
+        :cut
+      }
+    )
+  }
+
+  verdicts
+}
+
+// A cut is made when nothing stands against it, and a rejection names something that does.
+pub spec fn is_justified(verdict: Verdict, after: Int, steps: [Step], groups: [Int]) -> Bool {
+  match verdict {
+    :cut => every later in 0..min(steps.size, groups.size) {
+      if later > after {
+        not steps[later].may_give_up()
+          and every earlier in 0..after + 1 { groups[earlier] != groups[later] }
+      }
+    }
+    :may_give_up(step) => after < step < steps.size and steps[step].may_give_up()
+    :on_a_cycle(first, last) =>
+      first <= after < last < groups.size and groups[first] == groups[last]
+  }
+}
+
+// For each item, where the last one that equals it is.
+fn last_positions(groups: [Int]) -> List<Size> {
+  claim result.size == groups.size
+  claim every at, last in result { at <= last < groups.size and groups[last] == groups[at] }
+  claim every at, last in result {
+    every later in last + 1..groups.size { groups[later] != groups[at] }
+  }
+
+  var lasts = Map<Int, Size>()
+  for at, group in groups { lasts[group] = at }
+  groups.map(group => lasts[group])
+}
