@@ -47,6 +47,8 @@ pub fn Conflicts.job_count(self) -> Size { @first_steps.size - 1 }
 pub fn Conflicts.step_count(self) -> Size { @first_accesses.size - 1 }
 pub fn Conflicts.record_count(self) -> Size { @records.size }
 pub fn Conflicts.first_step(self, job: Size) -> Size { @first_steps[job] }
+pub fn Conflicts.first_access(self, step: Size) -> Size { @first_accesses[step] }
+pub fn Conflicts.record_name(self, record: Size) -> Str { @records[record].name }
 
 // The positions of the accesses that conflict with this one, unless they're in the same job.
 pub fn Conflicts.rivals(self, access: Access) -> [Size] {

@@ -1,5 +1,5 @@
 import ./batch_syntax { parse_batch }
-import ./sketches { Part, Sketch }
+import ./sketches { Sketch }
 
 fn groups_in(source: Str) -> List<List<Int>> { cycle_groups(Conflicts(parse_batch(source).jobs)) }
 
@@ -20,11 +20,7 @@ test "a cycle needs a writer at each conflict, and may go through several jobs" 
 test "steps are grouped as a plain search would group them" (seed: u32) {
   sketch = Sketch.from_seed(seed, max_jobs: 6, max_steps: 5)
   groups = groups_in(sketch.source()).flat_map(job => job)
-  var parts = List<Part>()
-  for job, moves in sketch.jobs {
-    for move in moves { parts.push(Part { job, moves: [move] }) }
-  }
-
+  parts = sketch.single_moves()
   for a in 0..parts.size {
     for b in 0..a {
       if parts[a].job != parts[b].job { continue }

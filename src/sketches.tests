@@ -65,6 +65,15 @@ pub fn Move.touches(self, record: Int) -> Bool {
 // Some consecutive moves of one job.
 pub data Part { job: Int, moves: List<Move> }
 
+pub fn Sketch.single_moves(self) -> List<Part> {
+  var parts = List<Part>()
+  for job, moves in @jobs {
+    for move in moves { parts.push(Part { job, moves: [move] }) }
+  }
+
+  parts
+}
+
 fn Sketch.conflict(self, a: Part, b: Part) -> Bool {
   a.job != b.job and any r in 0..@record_count {
     any x in a.moves {
