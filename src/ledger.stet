@@ -66,6 +66,10 @@ pub data OutOfTurn {}
 
 pub fn Ledger.new() -> Ledger { Ledger {} }
 
+pub fn Ledger.open_jobs(self) -> [Progress] {
+  if @open is some(batch) { batch.jobs } else { [] }
+}
+
 pub fn Ledger.begin(edit self, id: BatchId, take jobs: List<ChoppedJob>) {
   claim succeeds == (old @open is none and not (old @finished).has(id.name))
   claim if fails { identical(self, old self) }

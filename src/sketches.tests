@@ -100,3 +100,41 @@ pub fn Sketch.are_on_a_cycle(self, parts: [Part], from: Int, to: Int) -> Bool {
 
   reached.has(to)
 }
+
+// A batch that gives record i the value i.
+pub fn Sketch.opening_source(self) -> Text {
+  "batch opening\njob open\n" + List.filled_by(@record_count, r => "set r{r} = {r}\n").join("")
+}
+
+// The records' values at the end, and whether each job gave up.
+pub data Outcome { records: List<Int>, gave_up: List<Bool> }
+
+// Whether running the whole jobs one at a time, in some order, has this outcome.
+pub fn Sketch.explains(self, outcome: Outcome) -> Bool {
+  jobs = List.filled_by(@jobs.size, job => job)
+  @can_reach(outcome, List.filled_by(@record_count, r => r), jobs)
+}
+
+fn Sketch.can_reach(self, outcome: Outcome, records: [Int], jobs_left: [Int]) -> Bool {
+  if jobs_left.is_empty() { return records == outcome.records }
+  jobs_left.any(job => {
+    after = @run_whole(job, records)
+    (after is none) == outcome.gave_up[job]
+      and @can_reach(outcome, after else records, jobs_left.filter(other => other != job))
+  })
+}
+
+// Returns none if the job gives up.
+fn Sketch.run_whole(self, job: Int, before: [Int]) -> List<Int>? {
+  var records = copy before, variable = 100 + job
+  for index, move in @jobs[job] {
+    match move {
+      :look(r) => variable = variable * 3 + records[r]
+      :put(r) => records[r] = variable + index
+      :mix(from, to) => records[to] = records[to] * 5 + records[from] + variable
+      :quit_if_even(r) => if records[r] % 2 == 0 { return none }
+    }
+  }
+
+  records
+}

@@ -1,0 +1,105 @@
+import random { Rng }
+import ./batch_syntax { parse_batch }
+import ./chopping { ChoppedJob, chop, chop_all }
+import ./ledger { BatchId }
+import ./sketches { Outcome, Sketch }
+
+fn begin(edit ledger: Ledger, name: Str, take jobs: List<ChoppedJob>) {
+  ledger.begin(BatchId { name, digest: [0; 32] }, jobs)
+}
+
+// Runs a whole batch in the scheduler's own order.
+fn run(edit ledger: Ledger, source: Str) -> List<Turn> {
+  batch = parse_batch(source)
+  begin(edit ledger, batch.name, chop_all(batch.jobs))
+  var scheduler = Scheduler(ledger), turns = List<Turn>()
+  while not scheduler.is_done() { turns.push(scheduler.take_turn(edit ledger)) }
+  ledger.finish()
+  turns
+}
+
+// Gives each turn to any job that's ready, and now and then forgets all but the ledger, as a kill
+// would.
+fn run_at_random(sketch: Sketch, jobs: [ChoppedJob], edit rng: Rng) -> Outcome {
+  var ledger = Ledger()
+  _ = run(edit ledger, sketch.opening_source())
+  begin(edit ledger, "sketch", jobs)
+  var scheduler = Scheduler(ledger)
+  while not scheduler.is_done() {
+    if rng.below(40) == 0 { scheduler = Scheduler(ledger) }
+
+    // Half of the time the same job goes on, so that one can get far ahead of another.
+    last = scheduler.ready.size - 1
+    chosen = scheduler.ready.remove(if rng.chance(0.5) { last } else { rng.between(0, last) })
+    scheduler.ready.push_front(chosen)
+    _ = scheduler.take_turn(edit ledger)
+    expect scheduler.running_pieces_agree()
+  }
+
+  expect scheduler.locks.is_empty()
+  gave_up = ledger.open_jobs().map(progress => progress.gave_up_at is not none)
+  ledger.finish()
+  records = List.filled_by(
+    sketch.record_count,
+    r => ledger.records["r{r}"].plain_text().to_int() else panic("a sketch's values are small"),
+  )
+  Outcome { records, gave_up }
+}
+
+// No running piece writes a record that another one uses.
+fn Scheduler.running_pieces_agree(self) -> Bool {
+  running = @attempts.values().filter(attempt => attempt.locks_missing == 0)
+  running.all(
+    attempt => attempt.needs.all(
+      (record, mode) => mode is :read or running.count(other => other.needs.has(record)) == 1
+    )
+  )
+}
+
+test "any interleaving, with any kills, equals a one-at-a-time run of the whole jobs" (seed: u32) {
+  sketch = Sketch.from_seed(seed, max_jobs: 4, max_steps: 4)
+  jobs = chop_all(parse_batch(sketch.source()).jobs)
+  var rng = random.stream(seed, 1)
+  for _ in 0..20 {
+    expect sketch.explains(run_at_random(sketch, jobs, edit rng))
+  }
+}
+
+test "that test would notice a cut on a cycle" {
+  sketch = Sketch { record_count: 3, jobs: [[:put(0), :put(1)], [:look(0), :look(1), :put(2)]] }
+  jobs = parse_batch(sketch.source()).jobs
+    .map(job => chop(job, List.filled_by(job.steps.size, step => step)))
+  var rng = random.new(1), wrong = 0
+  for _ in 0..50 {
+    if not sketch.explains(run_at_random(sketch, jobs, edit rng)) { wrong += 1 }
+  }
+
+  expect wrong > 0
+}
+
+test "a short job waits for one piece of a long job, and not for all of it" {
+  var ledger = Ledger()
+  turns =
+    run(edit ledger, "batch b\njob long\nset a = 1\nset b = 1\nset c = 1\njob short\nset a = 2")
+  expect turns[1] == Turn { job: 1, piece: 0, event: :asked_for_locks(["a"]) }
+  expect turns.filter_map(turn => if turn.event is :ran(line, _) { line } else { none })
+    == [3, 7, 4, 5]
+}
+
+test "a job that gives up changes nothing, though it saw its own writes" {
+  var ledger = Ledger()
+  _ = run(edit ledger, "batch a\njob j\nset n = 1")
+  _ = run(edit ledger, "batch b\njob j\nset n = 2\nset m = 2\ngive up if n == 2\nset k = 3")
+  expect ledger.records.keys() == ["n"] and ledger.records["n"].plain_text() == "1"
+}
+
+test "each comparison gives up when it should" {
+  (symbol, expected) =
+    each(("<", "+--"), ("<=", "++-"), ("==", "-+-"), ("!=", "+-+"), (">=", "-++"), (">", "--+"))
+  (lefts, right) = each((["-10", "9", "10"], "9"), ([`"10"`, `"9"`, `"a"`], `"9"`))
+  for index, left in lefts {
+    var ledger = Ledger()
+    _ = run(edit ledger, "batch b\njob j\ngive up if {left} {symbol} {right}")
+    expect ledger.finished["b"].give_ups.size == if expected[index] == '+' { 1 } else { 0 }
+  }
+}
