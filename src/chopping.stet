@@ -1,4 +1,5 @@
 // Decides where each job may be cut, and cuts it there.
+import bytes { Bytes }
 import ./conflicts { Conflicts }
 import ./cycles { cycle_groups }
 import ./jobs { Job, Step }
@@ -13,6 +14,9 @@ pub type ChoppedJob { pub readonly name: Text, pub readonly pieces: List<List<St
   claim every number in 1..@pieces.size {
     every step in @pieces[number] { not step.may_give_up() }
   }
+
+// The format identifies fields by a short hash, which is the same for `name` and `pieces`.
+pub ChoppedJob is Bytes { name as "job_name" }
 
 pub fn chop_all(jobs: [Job]) -> List<ChoppedJob> {
   groups = cycle_groups(Conflicts(jobs))

@@ -1,5 +1,6 @@
 // All that a store knows: its records, how far each job of the current batch has got, and which
 // batches have finished. A running batch and a replayed log both change it through these methods.
+import bytes { Bytes }
 import ./chopping { ChoppedJob }
 import ./values { Value }
 
@@ -60,6 +61,8 @@ pub type Ledger {
   claim every method {
     every name, _ in old @finished { @finished.has(name) }
   }
+
+pub Ledger is Bytes
 
 // A change that doesn't follow from the ledger's state, and so was refused.
 pub data OutOfTurn {}

@@ -1,0 +1,92 @@
+// Keeps a ledger in a folder, as a write-ahead log of its changes. A piece's writes and the fact
+// that it has ended are in one entry, so a crash keeps both or neither.
+import bytes { Bytes }
+import io
+import server/wal { BlockingLog }
+import ./chopping { ChoppedJob }
+import ./ledger { BatchId, Ledger, PieceEnd }
+import ./scheduler { Scheduler, Turn }
+
+const log_name = "log"
+
+// A batch is saved as it was cut, so that a later version resumes it with the same pieces.
+type Entry =
+  | snapshot(Ledger)
+  | begun(id: BatchId, jobs: List<ChoppedJob>)
+  | pieces_ended(List<PieceEnd>)
+  | finished
+
+Entry is Bytes { is_saved = true }
+
+// The ledger runs ahead of the log by the pieces in `unsaved`. That's safe because they're saved in
+// the order that they ended: a crash never keeps a piece and loses one whose writes it read.
+// After any failure the two may differ in other ways, so drop the Store.
+pub unique type Store {
+  log: BlockingLog,
+  pub readonly ledger: Ledger,
+  unsaved: List<PieceEnd> = [],
+}
+
+// Creates the store if it's missing, and keeps other writers out.
+pub fn Store.open(folder: Path) -> Store {
+  var ledger = Ledger()
+  log = wal.open_blocking(folder, log_name, record => replay(edit ledger, record))
+  Store { log, ledger }
+}
+
+fn replay(edit ledger: Ledger, record: [u8]) -> Bool {
+  entry = bytes.try_decode<Entry>(record) else return false
+  apply(edit ledger, entry) catch _ { return false }
+  true
+}
+
+fn apply(edit ledger: Ledger, take entry: Entry) {
+  match take entry {
+    :snapshot(saved) => ledger = saved
+    :begun(id, jobs) => ledger.begin(id, jobs)
+    :pieces_ended(ends) => for end in ends { ledger.end_piece(end) }
+    :finished => ledger.finish()
+  }
+}
+
+pub fn Store.begin(edit self, id: BatchId, take jobs: List<ChoppedJob>) {
+  @record(:begun(id, jobs))
+}
+
+pub fn Store.take_turn(edit self, edit scheduler: Scheduler) -> Turn {
+  turn = scheduler.take_turn(edit @ledger)
+  if turn.event is :ran(_, some(end)) { @unsaved.push(end) }
+  turn
+}
+
+pub fn Store.unsaved_count(self) -> Size { @unsaved.size }
+
+// Makes every piece that has ended durable, with one sync.
+pub fn Store.save(edit self) {
+  if @unsaved.is_empty() { return }
+  @log.append(bytes.encode(Entry.pieces_ended(replace(edit @unsaved, []))))
+}
+
+// A checkpoint is only made here, when the ledger no longer holds the batch's steps.
+pub fn Store.finish(edit self) {
+  @save()
+  @record(:finished)
+  @log.checkpoint_if_due(put => put(bytes.encode(Entry.snapshot(@ledger))))
+}
+
+// The entry is applied first, so that the log never gets one that a replay would refuse.
+fn Store.record(edit self, take entry: Entry) {
+  record = bytes.encode(entry)
+  apply(edit @ledger, entry) catch _ { panic("the caller has checked the ledger's state") }
+  @log.append(record)
+}
+
+// Reads a store without changing it, even while a batch is running.
+pub fn read_ledger(folder: Path) -> Ledger {
+  var ledger = Ledger()
+  wal.read(folder, log_name, record => replay(edit ledger, record))
+
+  // A writer may have been killed before its sync. What we show has to survive a power cut.
+  io.sync_tree(folder)
+  ledger
+}

@@ -1,0 +1,51 @@
+import error
+import system { FakeDisk }
+import ./batch_syntax { parse_batch }
+import ./chopping { chop_all }
+
+with Fs, Disk, FileInfo, FileControl = FakeDisk.new()
+
+fn Store.start(edit self, source: Str) -> Scheduler {
+  batch = parse_batch(source)
+  @begin(BatchId { name: batch.name, digest: [7; 32] }, chop_all(batch.jobs))
+  Scheduler(@ledger)
+}
+
+fn Store.run(edit self, source: Str) {
+  var scheduler = @start(source)
+  while not scheduler.is_done() { _ = @take_turn(edit scheduler) }
+  @finish()
+}
+
+test "a store reads back as it was at its last save, variables and all" {
+  var store = Store.open("db")
+  var scheduler = store.start("batch b\njob j\nlet x = 1{"0".repeat(6000)}\nset a = \"\{x}\"")
+  while store.unsaved_count() == 0 { _ = store.take_turn(edit scheduler) }
+  store.save()
+  saved = store.ledger
+  while not scheduler.is_done() { _ = store.take_turn(edit scheduler) }
+  expect read_ledger("db") == saved and saved != store.ledger
+
+  store.finish()
+  expect read_ledger("db") == store.ledger
+}
+
+test "checkpoints keep the log small, and keep the records and the finished batches" {
+  var store = Store.open("db")
+  store.log.set_checkpoint_size(1000)
+  for night in 0..20 {
+    store.run("batch n{night}\njob j\nset a = \"{"x".repeat(5000)}{night}\"")
+  }
+
+  expect read_ledger("db") == store.ledger and store.ledger.finished.size == 20
+  expect io.list("db").sum(entry => entry.stat.size) < 50_000
+}
+
+test "a log that repeats a piece is refused" {
+  var store = Store.open("db")
+  var scheduler = store.start("batch b\njob j\nset a = 1")
+  while not scheduler.is_done() { _ = store.take_turn(edit scheduler) }
+  store.unsaved.push(store.unsaved[0])
+  store.save()
+  expect read_ledger("db") fails error.Error { cause: :damaged, .. }
+}
