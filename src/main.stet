@@ -1,54 +1,115 @@
 // The command line. README.md describes the commands.
 import cli
+import error
 import io
+import sha256
 import system
+import ./admission { Inadmissible }
 import ./batch_syntax { SyntaxError, parse_batch }
-import ./jobs { Batch }
+import ./ledger { BatchId }
 import ./plan { describe_plan }
+import ./reports { describe_record, describe_summary }
+import ./runner { Refusal, drive, submit }
+import ./store { Store, read_ledger }
 
 // Cuts long batch jobs into separately committed pieces, where other jobs can't tell.
 data Options { command: Command }
 
 type Command =
-  | plan(jobs: cli.File)  // show the pieces, and explain each rejected cut
+  | plan(jobs: cli.File)                  // show the pieces, and explain each rejected cut
+  | run(store: cli.File, jobs: cli.File)  // run a batch, or what's left of it
+  | show(store: cli.File, Show)           // print the records, or one record's value
+
+data Show { record: Text? }
 
 Options is cli.Cli { command as "COMMAND" }
+Show is cli.Cli { record as "RECORD" }
 
-table Trouble | exit_code: u8 {
-  refused     | 1
-  unreadable  | 2
-  lost_output | 3
+table Trouble  | exit_code: u8 {
+  refused      | 1
+  unreadable   | 2
+  store_failed | 3
+  lost_output  | 3
 }
 
 type Failure { trouble: Trouble, message: Text }
 
 fn main() -> u8 {
   options = cli.read<Options>("chop") catch e { return cli.report(e) }
-  carry_out(options.command) catch failure {
-    return io.report(failure.trouble.exit_code, "chop: {system.unquoted_line(failure.message)}")
+  carry_out(options.command) catch e {
+    return match e {
+      Failure(failure) => report(failure.trouble, failure.message)
+      Refusal(refusal) => report(:refused, refusal.message())
+      SyntaxError(mistake) => report(:refused, "line {mistake.line}: {mistake.message}")
+      Inadmissible(step) => report(:refused, "line {step.line}: {step.problem.message()}")
+      error.Error(cause) => report(:store_failed, describe_store_error(cause))
+      io.Error(cause) => report(:store_failed, cause.unquoted())
+    }
   }
 
   0
 }
 
+fn report(trouble: Trouble, message: Str) -> u8 {
+  io.report(trouble.exit_code, "chop: {system.unquoted_line(message)}")
+}
+
+fn describe_store_error(failure: error.Error) -> Text {
+  match failure.cause {
+    :missing => "there's no store there"
+    :busy => "the store is in use by another run"
+    else => failure.operator_message()
+  }
+}
+
 fn carry_out(command: Command) {
   match command {
-    :plan(file) => print_plan(parse(file, read_source(file)))
+    :plan(jobs) => print_plan(read_source(jobs))
+    :run(store, jobs) => run(store.path(), read_source(jobs))
+    :show(store, options) => show(store.path(), options)
   }
+}
+
+fn print_plan(source: Str) {
+  batch = parse_batch(source)
+  print_with(add => describe_plan(batch.jobs, text => add(text)))
+}
+
+fn run(folder: Path, source: Str) {
+  batch = parse_batch(source)
+  id = BatchId { name: batch.name, digest: sha256.sha256(source) }
+  var store = Store.open(folder)
+  match submit(edit store, id, batch.jobs) {
+    :open => drive(edit store)
+    :finished => Log.line("chop: this batch had already finished, so nothing was run")
+  }
+
+  print(describe_summary(store.ledger.finished[id.name]))
+}
+
+fn show(folder: Path, options: Show) {
+  ledger = read_ledger(folder)
+  if options.record is some(name) {
+    value = ledger.records.get(name)
+      else fail Failure { trouble: :refused, message: "there's no record {name}" }
+    return print(value.plain_text() + "\n")
+  }
+
+  print_with(
+    add => for name in ledger.records.keys().sorted() {
+      add(describe_record(name, ledger.records[name]))
+    }
+  )
 }
 
 fn read_source(file: cli.File) -> Text {
   io.read_text(file.path()) catch e { fail Failure { trouble: :unreadable, message: e.unquoted() } }
 }
 
-fn parse(file: cli.File, source: Str) -> Batch {
-  parse_batch(source) catch SyntaxError(e) {
-    fail Failure { trouble: :refused, message: "{file.text()}: line {e.line}: {e.message}" }
-  }
-}
+fn print(text: Str) { print_with(add => add(text)) }
 
-fn print_plan(batch: Batch) {
-  io.with_stdout(add => describe_plan(batch.jobs, text => add(text))) catch e {
+fn print_with(write: fn(fn([u8]) fails io.Error) fails io.Error) {
+  io.with_stdout(write) catch e {
     fail Failure { trouble: :lost_output, message: "the output is incomplete: {e}" }
   }
 }

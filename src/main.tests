@@ -47,7 +47,7 @@ test "a plan lists the pieces, and explains each rejected cut" with scenarios {
 test "a file that's wrong or missing is reported" with scenarios {
   with_tool(() => {
     write_file("bad", "batch b\njob j\n")
-    expect run_command("plan bad") == refusal("bad: line 2: job j has no steps")
+    expect run_command("plan bad") == refusal("line 2: job j has no steps")
     expect run_command("plan x")
       == CommandResult { exit_code: 2, stderr: "chop: x: no such file or folder\n" }
     expect run_command("").exit_code == 2
@@ -59,5 +59,95 @@ test "a reader that goes away ends the tool with 141" with scenarios {
     process = start_command("plan night")
     process.close_output()
     expect process.wait_for_exit(1m) == 141
+  })
+}
+
+const opened = """
+  balance.ann = 100
+  balance.bob = 20
+  name.ann = "Ann"
+  name.bob = "Bob"
+  savings.ann = 5000
+  """
+
+const night_summary = """
+  batch 2027-01-07 finished: 3 jobs done, 1 gave up, 8 pieces committed
+    job reminder gave up at line 21
+  """
+
+fn printed(lines: Str) -> CommandResult { CommandResult { stdout: lines + "\n" } }
+
+// The log's library points out a new store, in case its name was mistyped.
+fn printed_by_new_store(lines: Str) -> CommandResult {
+  stderr = "journal: log wasn't in db, so a new empty one was created there\n"
+  CommandResult { ..printed(lines), stderr }
+}
+
+fn with_accounts(scene: fn()) {
+  with_tool(() => {
+    expect run_command("run db opening")
+      == printed_by_new_store("batch opening finished: 1 job done, 0 gave up, 5 pieces committed")
+    scene()
+  })
+}
+
+test "a night's jobs change the records" with scenarios {
+  records = """
+    balance.ann = 70
+    balance.bob = 50
+    letter.ann = "Dear Ann,\\nyour savings earned 100."
+    name.ann = "Ann"
+    name.bob = "Bob"
+    report = "We hold 5220."
+    savings.ann = 5100
+    """
+  with_accounts(() => {
+    expect run_command("run db night") == printed(night_summary)
+    expect run_command("show db") == printed(records)
+    expect run_command("show db letter.ann") == printed("Dear Ann,\nyour savings earned 100.")
+    expect run_command("show db letter.bob") == refusal("there's no record letter.bob")
+  })
+}
+
+test "a batch isn't run twice, and its name can't be used again" with scenarios {
+  with_accounts(() => {
+    expect run_command("run db night") == printed(night_summary)
+    again = run_command("run db night")
+    expect again.exit_code == 0 and again.stdout == night_summary + "\n"
+    expect again.stderr.contains("had already finished")
+    expect run_command("run db opening").stderr.contains("had already finished")
+
+    write_file("other", "batch opening\njob j\nset balance.ann = 0")
+    expect run_command("run db other")
+      == refusal("the store has a batch opening from a different file, so rename this one")
+    expect run_command("show db balance.ann") == printed("70")
+  })
+}
+
+test "a batch with a step that could fail is refused whole" with scenarios {
+  with_accounts(() => {
+    write_file("bad", "batch b\njob j\nset balance.ann = 0\nset x = balance.anne")
+    expect run_command("run db bad")
+      == refusal("line 4: balance.anne isn't in the store, and this job hasn't set it yet")
+    expect run_command("show db") == printed(opened)
+  })
+}
+
+test "a batch may be empty, and what `show` prints can be set again" with scenarios {
+  record = `t = "\\n \" \{a} é\n"`
+  with_tool(() => {
+    write_file("empty", "batch empty")
+    expect run_command("run db empty")
+      == printed_by_new_store("batch empty finished: 0 jobs done, 0 gave up, 0 pieces committed")
+    write_file("text", "batch text\njob j\nset {record}")
+    expect run_command("run db text").exit_code == 0
+    expect run_command("show db") == printed(record)
+  })
+}
+
+test "a store that isn't there is reported" with scenarios {
+  with_tool(() => {
+    expect run_command("show db")
+      == CommandResult { exit_code: 3, stderr: "chop: there's no store there\n" }
   })
 }

@@ -1,0 +1,50 @@
+// Takes a batch into a store, and drives it to its end.
+import ./admission { admit }
+import ./chopping { chop_all }
+import ./jobs { Job }
+import ./ledger { BatchId }
+import ./scheduler { Scheduler }
+import ./store { Store }
+
+pub type Refusal = name_reused(Text) | other_batch_open(Text)
+
+pub fn Refusal.message(self) -> Text {
+  match self {
+    :name_reused(name) => "the store has a batch {name} from a different file, so rename this one"
+    :other_batch_open(name) => "batch {name} is unfinished, so resume it first"
+  }
+}
+
+pub type Standing = open | finished
+
+// Begins the batch, unless the store already has it. So the same command can always be repeated by
+// someone who doesn't know how far it got.
+pub fn submit(edit store: Store, id: BatchId, jobs: [Job]) -> Standing {
+  if store.ledger.finished.get(id.name) is some(summary) {
+    if summary.id != id { fail Refusal.name_reused(id.name) }
+    return :finished
+  }
+
+  if store.ledger.open is some(batch) {
+    // Its cuts were only judged among its own jobs, so no others may run until it has finished.
+    if batch.id.name != id.name { fail Refusal.other_batch_open(batch.id.name) }
+    if batch.id != id { fail Refusal.name_reused(id.name) }
+    return :open
+  }
+
+  admit(jobs, store.ledger.records)
+  store.begin(id, chop_all(jobs))
+  :open
+}
+
+const pieces_per_sync = 1000
+
+pub fn drive(edit store: Store) {
+  var scheduler = Scheduler(store.ledger)
+  while not scheduler.is_done() {
+    _ = store.take_turn(edit scheduler)
+    if store.unsaved_count() >= pieces_per_sync { store.save() }
+  }
+
+  store.finish()
+}
