@@ -6,21 +6,26 @@ import sha256
 import system
 import ./admission { Inadmissible }
 import ./batch_syntax { SyntaxError, parse_batch }
-import ./ledger { BatchId }
+import ./ledger { BatchId, Ledger }
 import ./plan { describe_plan }
-import ./reports { describe_record, describe_summary }
-import ./runner { Refusal, drive, submit }
-import ./store { Store, read_ledger }
+import ./reports { describe_record, describe_status, describe_summary }
+import ./runner { Pace, Refusal, drive, submit }
+import ./store { Store, has_store, read_ledger }
 
 // Cuts long batch jobs into separately committed pieces, where other jobs can't tell.
 data Options { command: Command }
 
 type Command =
-  | plan(jobs: cli.File)                  // show the pieces, and explain each rejected cut
-  | run(store: cli.File, jobs: cli.File)  // run a batch, or what's left of it
-  | show(store: cli.File, Show)           // print the records, or one record's value
+  | plan(jobs: cli.File)                        // show the pieces, and explain each rejected cut
+  | run(store: cli.File, jobs: cli.File, Pace)  // run a batch, or what's left of it
+  | resume(store: cli.File, Pace)               // finish the batch that was interrupted
+  | status(store: cli.File)                     // show how far each batch has got
+  | show(store: cli.File, Show)                 // print the records, or one record's value
 
-data Show { record: Text? }
+data Show {
+  record: Text?,
+  partial: Bool,  // print them even in the middle of a batch
+}
 
 Options is cli.Cli { command as "COMMAND" }
 Show is cli.Cli { record as "RECORD" }
@@ -30,7 +35,10 @@ table Trouble  | exit_code: u8 {
   unreadable   | 2
   store_failed | 3
   lost_output  | 3
+  stopped      | 4
 }
+
+const no_store = "there's no store there"
 
 type Failure { trouble: Trouble, message: Text }
 
@@ -56,7 +64,7 @@ fn report(trouble: Trouble, message: Str) -> u8 {
 
 fn describe_store_error(failure: error.Error) -> Text {
   match failure.cause {
-    :missing => "there's no store there"
+    :missing => no_store
     :busy => "the store is in use by another run"
     else => failure.operator_message()
   }
@@ -65,7 +73,9 @@ fn describe_store_error(failure: error.Error) -> Text {
 fn carry_out(command: Command) {
   match command {
     :plan(jobs) => print_plan(read_source(jobs))
-    :run(store, jobs) => run(store.path(), read_source(jobs))
+    :run(store, jobs, pace) => run(store.path(), read_source(jobs), pace)
+    :resume(store, pace) => resume(store.path(), pace)
+    :status(store) => print(describe_status(read_ledger(store.path())))
     :show(store, options) => show(store.path(), options)
   }
 }
@@ -75,20 +85,43 @@ fn print_plan(source: Str) {
   print_with(add => describe_plan(batch.jobs, text => add(text)))
 }
 
-fn run(folder: Path, source: Str) {
+fn run(folder: Path, source: Str, pace: Pace) {
   batch = parse_batch(source)
   id = BatchId { name: batch.name, digest: sha256.sha256(source) }
   var store = Store.open(folder)
   match submit(edit store, id, batch.jobs) {
-    :open => drive(edit store)
+    :open => drive(edit store, pace)
     :finished => Log.line("chop: this batch had already finished, so nothing was run")
   }
 
-  print(describe_summary(store.ledger.finished[id.name]))
+  report_batch(store.ledger, id.name)
+}
+
+fn resume(folder: Path, pace: Pace) {
+  if not has_store(folder) { fail Failure { trouble: :store_failed, message: no_store } }
+  var store = Store.open(folder)
+  name: Text = store.ledger.open?.id.name else return print("no batch is unfinished\n")
+  drive(edit store, pace)
+  report_batch(store.ledger, name)
+}
+
+fn report_batch(ledger: Ledger, name: Str) {
+  if ledger.finished.get(name) is some(summary) {
+    return print(describe_summary(summary, is_finished: true))
+  }
+
+  batch = ledger.open else panic("a batch that has begun is open or finished")
+  print(describe_summary(batch.summary(), is_finished: false))
+  fail Failure { trouble: :stopped, message: "stopped early, so resume this batch later" }
 }
 
 fn show(folder: Path, options: Show) {
   ledger = read_ledger(folder)
+  if ledger.open is some(batch) and not options.partial {
+    message = "batch {batch.id.name} is unfinished, and --partial would show jobs half done"
+    fail Failure { trouble: :refused, message }
+  }
+
   if options.record is some(name) {
     value = ledger.records.get(name)
       else fail Failure { trouble: :refused, message: "there's no record {name}" }

@@ -147,7 +147,54 @@ test "a batch may be empty, and what `show` prints can be set again" with scenar
 
 test "a store that isn't there is reported" with scenarios {
   with_tool(() => {
-    expect run_command("show db")
+    expect run_command(each("show db", "status db", "resume db"))
       == CommandResult { exit_code: 3, stderr: "chop: there's no store there\n" }
+  })
+}
+
+test "a stopped batch holds the store until it's resumed" with scenarios {
+  unfinished = """
+    batch 2027-01-07 is unfinished: 0 jobs done, 0 gave up, 4 left, 2 pieces committed
+    """
+  status = """
+    batch opening finished: 1 job done, 0 gave up, 5 pieces committed
+    {unfinished}
+      job transfer has committed 1 of 2 pieces
+      job report has committed 0 of 3 pieces
+      job interest has committed 1 of 3 pieces
+      job reminder has committed 0 of 1 piece
+    """
+  with_accounts(() => {
+    stderr = "chop: stopped early, so resume this batch later\n"
+    expect run_command("run db night --stop-after 2")
+      == CommandResult { ..printed(unfinished), exit_code: 4, stderr }
+    expect run_command("status db") == printed(status)
+    expect run_command("show db")
+      == refusal("batch 2027-01-07 is unfinished, and --partial would show jobs half done")
+    expect run_command("show db --partial") == printed(opened)
+
+    write_file("other", "batch other\njob j\nset a = 1")
+    expect run_command("run db other")
+      == refusal("batch 2027-01-07 is unfinished, so resume it first")
+    write_file("edited", "batch 2027-01-07\njob j\nset a = 1")
+    expect run_command("run db edited")
+      == refusal("the store has a batch 2027-01-07 from a different file, so rename this one")
+
+    expect run_command(each("resume db", "run db night")) == printed(night_summary)
+    expect run_command("show db savings.ann") == printed("5100")
+    expect run_command("resume db") == printed("no batch is unfinished")
+    expect run_command("run db other").exit_code == 0
+  })
+}
+
+test "a batch can be run one piece at a time" with scenarios {
+  with_accounts(() => {
+    for _ in 0..8 {
+      expect run_command("run db night --stop-after 1").exit_code == 4
+    }
+
+    expect run_command("resume db --stop-after 1") == printed(night_summary)
+    expect run_command("show db letter.ann") == printed("Dear Ann,\nyour savings earned 100.")
+    expect run_command("resume db --stop-after 0").exit_code == 2
   })
 }

@@ -1,12 +1,30 @@
 // The wording of what the commands print about a store.
-import ./ledger { Summary }
+import ./ledger { Ledger, Summary }
 import ./values { Value }
 
-pub fn describe_summary(summary: Summary) -> Text {
-  jobs = summary.jobs_done.with_noun("job", "jobs")
-  pieces = summary.pieces_done.with_noun("piece", "pieces")
-  var text = "batch {summary.id.name} finished: {jobs} done, {summary.give_ups.size} gave up"
-  text.add(", {pieces} committed\n")
+// Every batch, oldest first, and where each unfinished job will resume.
+pub fn describe_status(ledger: Ledger) -> Text {
+  var text = ""
+  for _, summary in ledger.finished { text.add(describe_summary(summary, is_finished: true)) }
+  if ledger.open is some(batch) {
+    text.add(describe_summary(batch.summary(), is_finished: false))
+  }
+
+  for progress in ledger.open_jobs() {
+    if progress.is_over() { continue }
+    pieces = progress.job.pieces.size.with_noun("piece", "pieces")
+    text.add("  job {progress.job.name} has committed {progress.pieces_done} of {pieces}\n")
+  }
+
+  text
+}
+
+pub fn describe_summary(summary: Summary, is_finished: Bool) -> Text {
+  state = if is_finished { "finished" } else { "is unfinished" }
+  var text = "batch {summary.id.name} {state}: {summary.jobs_done.with_noun("job", "jobs")} done, "
+  text.add("{summary.give_ups.size} gave up, ")
+  if not is_finished { text.add("{summary.jobs_left} left, ") }
+  text.add("{summary.pieces_done.with_noun("piece", "pieces")} committed\n")
   for give_up in summary.give_ups {
     text.add("  job {give_up.job} gave up at line {give_up.line}\n")
   }

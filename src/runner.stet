@@ -1,4 +1,5 @@
 // Takes a batch into a store, and drives it to its end.
+import cli
 import ./admission { admit }
 import ./chopping { chop_all }
 import ./jobs { Job }
@@ -37,13 +38,24 @@ pub fn submit(edit store: Store, id: BatchId, jobs: [Job]) -> Standing {
   :open
 }
 
-const pieces_per_sync = 1000
+pub type PieceCount = Int where 1 <= it, "has to be at least 1"
 
-pub fn drive(edit store: Store) {
-  var scheduler = Scheduler(store.ledger)
+pub data Pace {
+  sync_every: PieceCount = 1000,   // sync the disk after every N pieces
+  stop_after: PieceCount? = none,  // stop after N pieces, to resume later
+}
+
+pub Pace is cli.Cli
+
+// Runs the open batch from where it had got to. If it stops early, the pieces that were under way
+// are dropped, as they would be by a kill.
+pub fn drive(edit store: Store, pace: Pace) {
+  var scheduler = Scheduler(store.ledger), ended = 0
   while not scheduler.is_done() {
-    _ = store.take_turn(edit scheduler)
-    if store.unsaved_count() >= pieces_per_sync { store.save() }
+    if ended == pace.stop_after { return store.save() }
+    turn = store.take_turn(edit scheduler)
+    if turn.event is :ran(_, some(_)) { ended += 1 }
+    if store.unsaved_count() >= pace.sync_every { store.save() }
   }
 
   store.finish()

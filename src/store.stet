@@ -34,6 +34,9 @@ pub fn Store.open(folder: Path) -> Store {
   Store { log, ledger }
 }
 
+// Whether a store has been created there. The log's first file has this name.
+pub fn has_store(folder: Path) -> Bool { io.exists("{folder}/{log_name}.0") }
+
 fn replay(edit ledger: Ledger, record: [u8]) -> Bool {
   entry = bytes.try_decode<Entry>(record) else return false
   apply(edit ledger, entry) catch _ { return false }
