@@ -9,18 +9,18 @@ import ./batch_syntax { SyntaxError, parse_batch }
 import ./ledger { BatchId, Ledger }
 import ./plan { describe_plan }
 import ./reports { describe_record, describe_status, describe_summary }
-import ./runner { Pace, Refusal, drive, submit }
+import ./runner { Refusal, RunOptions, drive, submit }
 import ./store { Store, has_store, read_ledger }
 
 // Cuts long batch jobs into separately committed pieces, where other jobs can't tell.
 data Options { command: Command }
 
 type Command =
-  | plan(jobs: cli.File)                        // show the pieces, and explain each rejected cut
-  | run(store: cli.File, jobs: cli.File, Pace)  // run a batch, or what's left of it
-  | resume(store: cli.File, Pace)               // finish the batch that was interrupted
-  | status(store: cli.File)                     // show how far each batch has got
-  | show(store: cli.File, Show)                 // print the records, or one record's value
+  | plan(jobs: cli.File)  // show the pieces, and explain each rejected cut
+  | run(store: cli.File, jobs: cli.File, RunOptions)  // run a batch, or what's left of it
+  | resume(store: cli.File, RunOptions)  // finish the batch that was interrupted
+  | status(store: cli.File)  // show how far each batch has got
+  | show(store: cli.File, Show)  // print the records, or one record's value
 
 data Show {
   record: Text?,
@@ -73,8 +73,8 @@ fn describe_store_error(failure: error.Error) -> Text {
 fn carry_out(command: Command) {
   match command {
     :plan(jobs) => print_plan(read_source(jobs))
-    :run(store, jobs, pace) => run(store.path(), read_source(jobs), pace)
-    :resume(store, pace) => resume(store.path(), pace)
+    :run(store, jobs, options) => run(store.path(), read_source(jobs), options)
+    :resume(store, options) => resume(store.path(), options)
     :status(store) => print(describe_status(read_ledger(store.path())))
     :show(store, options) => show(store.path(), options)
   }
@@ -85,23 +85,23 @@ fn print_plan(source: Str) {
   print_with(add => describe_plan(batch.jobs, text => add(text)))
 }
 
-fn run(folder: Path, source: Str, pace: Pace) {
+fn run(folder: Path, source: Str, options: RunOptions) {
   batch = parse_batch(source)
   id = BatchId { name: batch.name, digest: sha256.sha256(source) }
   var store = Store.open(folder)
   match submit(edit store, id, batch.jobs) {
-    :open => drive(edit store, pace)
+    :open => drive(edit store, options, text => print(text))
     :finished => Log.line("chop: this batch had already finished, so nothing was run")
   }
 
   report_batch(store.ledger, id.name)
 }
 
-fn resume(folder: Path, pace: Pace) {
+fn resume(folder: Path, options: RunOptions) {
   if not has_store(folder) { fail Failure { trouble: :store_failed, message: no_store } }
   var store = Store.open(folder)
   name: Text = store.ledger.open?.id.name else return print("no batch is unfinished\n")
-  drive(edit store, pace)
+  drive(edit store, options, text => print(text))
   report_batch(store.ledger, name)
 }
 

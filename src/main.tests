@@ -198,3 +198,33 @@ test "a batch can be run one piece at a time" with scenarios {
     expect run_command("resume db --stop-after 0").exit_code == 2
   })
 }
+
+test "the trace shows the pieces interleaving and waiting for locks" with scenarios {
+  trace = """
+    transfer piece 1 begins
+    report piece 1 begins
+    interest piece 1 begins
+    reminder piece 1 begins
+    transfer piece 1 runs line 4 and commits
+    report piece 1 runs line 9
+    interest piece 1 runs line 15 and commits
+    reminder piece 1 runs line 20
+    transfer piece 2 waits for balance.ann, balance.bob
+    report piece 1 runs line 10 and commits
+    interest piece 2 begins
+    reminder piece 1 gives up at line 21
+    report piece 2 waits for savings.ann
+    interest piece 2 runs line 16 and commits
+    transfer piece 2 runs line 5
+    report piece 2 runs line 11 and commits
+    interest piece 3 begins
+    transfer piece 2 runs line 6 and commits
+    report piece 3 begins
+    interest piece 3 runs line 17 and commits
+    report piece 3 runs line 12 and commits
+    """
+  with_accounts(() => {
+    expect run_command("run db night --trace --sync-every {each(1, 2, 100)}")
+      == printed("{trace}\n{night_summary}")
+  })
+}

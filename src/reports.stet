@@ -1,5 +1,6 @@
 // The wording of what the commands print about a store.
 import ./ledger { Ledger, Summary }
+import ./scheduler { Turn }
 import ./values { Value }
 
 // Every batch, oldest first, and where each unfinished job will resume.
@@ -30,6 +31,20 @@ pub fn describe_summary(summary: Summary, is_finished: Bool) -> Text {
   }
 
   text
+}
+
+pub fn describe_turn(turn: Turn, job_name: Str) -> Text {
+  what = match turn.event {
+    :asked_for_locks([]) => "begins"
+    :asked_for_locks(records) => "waits for {records.join(", ")}"
+    :ran(line, none) => "runs line {line}"
+    :ran(line, some(end)) => match end.ending {
+      :committed(_) => "runs line {line} and commits"
+      :gave_up(_) => "gives up at line {line}"
+    }
+  }
+
+  "{job_name} piece {turn.piece + 1} {what}\n"
 }
 
 // A value is written as it would be in a job, so that each record takes one line.

@@ -4,6 +4,7 @@ import ./admission { admit }
 import ./chopping { chop_all }
 import ./jobs { Job }
 import ./ledger { BatchId }
+import ./reports { describe_turn }
 import ./scheduler { Scheduler }
 import ./store { Store }
 
@@ -40,23 +41,31 @@ pub fn submit(edit store: Store, id: BatchId, jobs: [Job]) -> Standing {
 
 pub type PieceCount = Int where 1 <= it, "has to be at least 1"
 
-pub data Pace {
+pub data RunOptions {
   sync_every: PieceCount = 1000,   // sync the disk after every N pieces
   stop_after: PieceCount? = none,  // stop after N pieces, to resume later
+  trace: Bool,                     // print each step, wait and commit
 }
 
-pub Pace is cli.Cli
+pub RunOptions is cli.Cli
 
 // Runs the open batch from where it had got to. If it stops early, the pieces that were under way
-// are dropped, as they would be by a kill.
-pub fn drive(edit store: Store, pace: Pace) {
-  var scheduler = Scheduler(store.ledger), ended = 0
-  while not scheduler.is_done() {
-    if ended == pace.stop_after { return store.save() }
+// are dropped, as they would be by a kill. The trace is held back until what it tells of is saved.
+pub fn drive<E>(edit store: Store, options: RunOptions, print: fn(Str) fails E) {
+  var scheduler = Scheduler(store.ledger), ended = 0, trace = ""
+  while not scheduler.is_done() and ended != options.stop_after {
     turn = store.take_turn(edit scheduler)
     if turn.event is :ran(_, some(_)) { ended += 1 }
-    if store.unsaved_count() >= pace.sync_every { store.save() }
+    if options.trace {
+      trace.add(describe_turn(turn, store.ledger.open_jobs()[turn.job].job.name))
+    }
+
+    if store.unsaved_count() >= options.sync_every {
+      store.save()
+      if options.trace { print(replace(edit trace, "")) }
+    }
   }
 
-  store.finish()
+  if scheduler.is_done() { store.finish() } else { store.save() }
+  if options.trace { print(trace) }
 }
