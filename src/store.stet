@@ -6,6 +6,7 @@ import server/wal { BlockingLog }
 import ./chopping { ChoppedJob }
 import ./ledger { BatchId, Ledger, PieceEnd }
 import ./scheduler { Scheduler, Turn }
+import ./unsaved { Unsaved }
 
 const log_name = "log"
 
@@ -24,7 +25,7 @@ Entry is Bytes { is_saved = true }
 pub unique type Store {
   log: BlockingLog,
   pub readonly ledger: Ledger,
-  unsaved: List<PieceEnd> = [],
+  unsaved: Unsaved = Unsaved(),
 }
 
 // Creates the store if it's missing, and keeps other writers out.
@@ -58,16 +59,17 @@ pub fn Store.begin(edit self, id: BatchId, take jobs: List<ChoppedJob>) {
 
 pub fn Store.take_turn(edit self, edit scheduler: Scheduler) -> Turn {
   turn = scheduler.take_turn(edit @ledger)
-  if turn.event is :ran(_, some(end)) { @unsaved.push(end) }
+  if turn.event is :ran(_, some(end)) { @unsaved.add(end) }
   turn
 }
 
-pub fn Store.unsaved_count(self) -> Size { @unsaved.size }
+pub fn Store.unsaved_count(self) -> Size { @unsaved.ends.size }
 
 // Makes every piece that has ended durable, with one sync.
 pub fn Store.save(edit self) {
-  if @unsaved.is_empty() { return }
-  @log.append(bytes.encode(Entry.pieces_ended(replace(edit @unsaved, []))))
+  if @unsaved.ends.is_empty() { return }
+  @log.append(bytes.encode(Entry.pieces_ended(@unsaved.ends)))
+  @unsaved = Unsaved()
 }
 
 // A checkpoint is only made here, when the ledger no longer holds the batch's steps.

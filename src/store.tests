@@ -2,6 +2,7 @@ import error
 import system { FakeDisk }
 import ./batch_syntax { parse_batch }
 import ./chopping { chop_all }
+import ./sketches { Sketch }
 
 with Fs, Disk, FileInfo, FileControl = FakeDisk.new()
 
@@ -45,7 +46,29 @@ test "a log that repeats a piece is refused" {
   var store = Store.open("db")
   var scheduler = store.start("batch b\njob j\nset a = 1")
   while not scheduler.is_done() { _ = store.take_turn(edit scheduler) }
-  store.unsaved.push(store.unsaved[0])
+  store.unsaved.add(store.unsaved.ends[0])
   store.save()
   expect read_ledger("db") fails error.Error { cause: :damaged, .. }
+}
+
+test "however the pieces are grouped, each save reads back as the ledger" (seed: u32, group: u8) {
+  sketch = Sketch.from_seed(seed, max_jobs: 4, max_steps: 6)
+  var store = Store.open("db")
+  store.run(sketch.opening_source())
+  var scheduler = store.start(sketch.source())
+  while not scheduler.is_done() {
+    _ = store.take_turn(edit scheduler)
+    if store.unsaved_count() > group % 8 or scheduler.is_done() {
+      store.save()
+      expect read_ledger("db") == store.ledger
+    }
+  }
+}
+
+test "a text that grows in each piece is saved once per sync" {
+  steps = "let text = \"\{text}0123456789\"\nset report = text\n".repeat(500)
+  var store = Store.open("db")
+  store.run("batch b\njob j\nlet text = \"\"\n{steps}")
+  expect read_ledger("db").records["report"].plain_text().size == 5000
+  expect io.list("db").sum(entry => entry.stat.size) < 200_000
 }

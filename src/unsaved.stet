@@ -1,0 +1,42 @@
+// Pieces that have ended, and will be saved together in one entry of the log.
+//
+// An entry is replayed whole or not at all, so it only needs the last value of each record and
+// variable. Otherwise a report that grows by a line in each piece would be saved once per line.
+import ./ledger { Changes, PieceEnd }
+
+// The maps say which of `ends` has the latest value of each record, and of each job's variables.
+pub type Unsaved {
+  pub readonly ends: List<PieceEnd> = [],
+  record_setters: Map<Text, Size> = Map(),
+  variable_setters: Map<(Size, Text), Size> = Map(),
+}
+
+pub fn Unsaved.new() -> Unsaved { Unsaved {} }
+
+pub fn Unsaved.add(edit self, end: PieceEnd) {
+  if end.ending is :committed(changes) {
+    for record, _ in changes.records {
+      if @record_setters.get(record) is some(setter) {
+        _ = changes_of(edit @ends[setter]).records.swap_remove(record)
+      }
+
+      @record_setters[record] = @ends.size
+    }
+
+    for variable, _ in changes.variables {
+      key = (end.job, copy variable)
+      if @variable_setters.get(key) is some(setter) {
+        _ = changes_of(edit @ends[setter]).variables.swap_remove(variable)
+      }
+
+      @variable_setters[key] = @ends.size
+    }
+  }
+
+  @ends.push(end)
+}
+
+fn changes_of(edit end: PieceEnd) -> edit Changes {
+  :committed(changes) = edit end.ending else panic("a piece that set something has committed")
+  changes
+}
