@@ -16,11 +16,15 @@ import ./store { Store, has_store, read_ledger }
 data Options { command: Command }
 
 type Command =
-  | plan(jobs: cli.File)  // show the pieces, and explain each rejected cut
+  | plan(jobs: cli.File, Plan)  // show the pieces, and explain each rejected cut
   | run(store: cli.File, jobs: cli.File, RunOptions)  // run a batch, or what's left of it
   | resume(store: cli.File, RunOptions)  // finish the batch that was interrupted
   | status(store: cli.File)  // show how far each batch has got
   | show(store: cli.File, Show)  // print the records, or one record's value
+
+data Plan {
+  job: Text?,  // describe only this job
+}
 
 data Show {
   record: Text?,
@@ -28,6 +32,7 @@ data Show {
 }
 
 Options is cli.Cli { command as "COMMAND" }
+Plan is cli.Cli { job as "--job NAME" }
 Show is cli.Cli { record as "RECORD" }
 
 table Trouble  | exit_code: u8 {
@@ -72,7 +77,7 @@ fn describe_store_error(failure: error.Error) -> Text {
 
 fn carry_out(command: Command) {
   match command {
-    :plan(jobs) => print_plan(read_source(jobs))
+    :plan(jobs, options) => print_plan(read_source(jobs), options)
     :run(store, jobs, options) => run(store.path(), read_source(jobs), options)
     :resume(store, options) => resume(store.path(), options)
     :status(store) => print(describe_status(read_ledger(store.path())))
@@ -80,9 +85,13 @@ fn carry_out(command: Command) {
   }
 }
 
-fn print_plan(source: Str) {
+fn print_plan(source: Str, options: Plan) {
   batch = parse_batch(source)
-  print_with(add => describe_plan(batch.jobs, text => add(text)))
+  if options.job is some(name) and not batch.jobs.any(job => job.name == name) {
+    fail Failure { trouble: :refused, message: "there's no job {name}" }
+  }
+
+  print_with(add => describe_plan(batch.jobs, options.job, text => add(text)))
 }
 
 fn run(folder: Path, source: Str, options: RunOptions) {

@@ -44,6 +44,15 @@ test "a plan lists the pieces, and explains each rejected cut" with scenarios {
   })
 }
 
+test "a plan can be asked for one job, which is still judged among all" with scenarios {
+  with_tool(() => {
+    whole = run_command("plan night").stdout
+    report = "job report" + whole.split_text("job report").list()[1].cut_text("job interest").0
+    expect run_command("plan night --job report") == CommandResult { stdout: report }
+    expect run_command("plan night --job x") == refusal("there's no job x")
+  })
+}
+
 test "a file that's wrong or missing is reported" with scenarios {
   with_tool(() => {
     write_file("bad", "batch b\njob j\n")

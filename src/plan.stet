@@ -6,9 +6,10 @@ import ./evidence { chain_between }
 import ./jobs { Job, Step }
 
 // Passes the description to `add` a job at a time, since it can be far longer than the batch.
-pub fn describe_plan<E>(jobs: [Job], add: fn(Str) fails E) {
+pub fn describe_plan<E>(jobs: [Job], only_job: Text?, add: fn(Str) fails E) {
   conflicts = Conflicts(jobs)
   for job, groups in cycle_groups(conflicts) {
+    if only_job is some(name) and name != jobs[job].name { continue }
     add(Subject { jobs, conflicts, job }.describe(groups))
   }
 }
