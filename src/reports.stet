@@ -14,7 +14,9 @@ pub fn describe_status(ledger: Ledger) -> Text {
   for progress in ledger.open_jobs() {
     if progress.is_over() { continue }
     pieces = progress.job.pieces.size.with_noun("piece", "pieces")
-    text.add("  job {progress.job.name} has committed {progress.pieces_done} of {pieces}\n")
+    text.add(
+      "  job {progress.job.name} has committed {progress.pieces_done.with_commas()} of {pieces}\n"
+    )
   }
 
   text
@@ -23,8 +25,8 @@ pub fn describe_status(ledger: Ledger) -> Text {
 pub fn describe_summary(summary: Summary, is_finished: Bool) -> Text {
   state = if is_finished { "finished" } else { "is unfinished" }
   var text = "batch {summary.id.name} {state}: {summary.jobs_done.with_noun("job", "jobs")} done, "
-  text.add("{summary.give_ups.size} gave up, ")
-  if not is_finished { text.add("{summary.jobs_left} left, ") }
+  text.add("{summary.give_ups.size.with_commas()} gave up, ")
+  if not is_finished { text.add("{summary.jobs_left.with_commas()} left, ") }
   text.add("{summary.pieces_done.with_noun("piece", "pieces")} committed\n")
   for give_up in summary.give_ups {
     text.add("  job {give_up.job} gave up at line {give_up.line}\n")
