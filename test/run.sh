@@ -22,6 +22,15 @@ printf 'batch b\njob j\nset a = 1\nset b = a + 1\n' > jobs
 expect_exit 0 "$PROGRAM" plan jobs
 expect_text out 'job j: 2 pieces'
 
+expect_exit 4 "$PROGRAM" run db jobs --stop-after 1
+expect_exit 1 "$PROGRAM" show db
+expect_exit 0 "$PROGRAM" resume db
+expect_exit 0 "$PROGRAM" show db
+printf 'a = 1\nb = 2\n' | diff - out
+
+expect_exit 3 "$PROGRAM" resume missing
+[ ! -e missing ]
+
 expect_exit 2 "$PROGRAM" plan missing
 expect_text err 'no such file or folder'
 
