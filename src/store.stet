@@ -92,6 +92,10 @@ pub fn read_ledger(folder: Path) -> Ledger {
   wal.read(folder, log_name, record => replay(edit ledger, record))
 
   // A writer may have been killed before its sync. What we show has to survive a power cut.
-  io.sync_tree(folder)
+  for number in 0..2 {
+    file: Path = "{folder}/{log_name}.{number}"
+    if io.exists(file) { io.sync(file) }
+  }
+
   ledger
 }
