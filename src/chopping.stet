@@ -30,6 +30,14 @@ pub fn chop(job: Job, groups: [Int]) -> ChoppedJob {
   // The pieces are the job's steps, each once and in order.
   claim result.name == job.name and result.pieces.flat_map(piece => piece) == job.steps
 
+  // No piece ends between two steps that are on a cycle together.
+  claim every count in 1..result.pieces.size {
+    is_justified(:cut, step_count(result.pieces[..count]) - 1, job.steps, groups)
+  }
+
+  // And every cut that was judged safe is made.
+  claim result.pieces.size == judge_cuts(job.steps, groups).count(verdict => verdict is :cut) + 1
+
   var pieces = List<List<Step>>(), start = 0
   for after, verdict in judge_cuts(job.steps, groups) {
     if verdict is :cut {
@@ -41,6 +49,8 @@ pub fn chop(job: Job, groups: [Int]) -> ChoppedJob {
   pieces.push(copy job.steps[start..])
   ChoppedJob { name: job.name, pieces }
 }
+
+spec fn step_count(pieces: [List<Step>]) -> Int { pieces.sum(piece => piece.size) }
 
 // Returns a verdict on the cut after each step but the last. A cycle rejects every cut between its
 // two steps, so that a job's steps still run in their order.
