@@ -21,3 +21,20 @@
 5. A cut is only rejected for a true reason, which the operator is told: a later step that may
    give up, or a cycle of same-job links and conflicts.
 6. What the engine has reported as committed survives a kill or a power cut.
+
+## Other rules
+- The order of the jobs in a file promises nothing about which goes first. A resumed batch may
+  end up in a different one-at-a-time order than an uninterrupted one.
+- A job that gave up isn't tried again. To retry it, put it in a new batch.
+- A batch counts as the same only if its file is, byte for byte. Any other file with that batch's
+  name is refused, and `resume` needs no file.
+- Pieces commit one by one, and are synced to disk in groups (`--sync-every`). A kill loses the
+  latest group whole, and those pieces run again. Nothing is printed about a piece before its sync.
+- A second `run` or `resume` on a store that's in use fails at once. `status` and `show` can read
+  it meanwhile, though rarely they too say that it's in use.
+- `plan` doesn't look at a store, so it doesn't notice a missing record or a wrong kind.
+- Records are never removed, and a batch that has begun can't be abandoned, since its committed
+  pieces can't be undone. Values have no size limit, so a job whose value outgrows memory holds up
+  its store.
+- Damage in the log is refused, except in its last entry. That looks like a power cut during a
+  write, so the entry is dropped, and its work is done again.
