@@ -82,6 +82,19 @@ test "whatever fails, each piece takes effect once, and none that was reported i
   })
 }
 
+test "a power cut loses only the latest group of pieces, with or without a trace" with scenarios {
+  (group, groups_saved, trace) = (each(1, 3), each(1, 2), each("", "--trace"))
+  with_opened_store(() => {
+    // The log is synced when it's opened, when the batch begins, and then once for each group.
+    _ = simulate(
+      replay: "crash(Disk.sync, {groups_saved + 3}), power_loss(crash, 1)",
+      () => run_command("run db night --sync-every {group} {trace}"),
+    )
+    committed = (group * groups_saved).with_noun("piece", "pieces")
+    expect run_command("status db").stdout.contains(" left, {committed} committed\n")
+  })
+}
+
 test "what `show` printed after a kill survives a power cut" with scenarios {
   with_opened_store(() => {
     _ = simulate(only: [:crash], () => run_command("run db night --sync-every 2"))

@@ -125,6 +125,11 @@ fn report_batch(ledger: Ledger, name: Str) {
 }
 
 fn show(folder: Path, options: Show) {
+  // Nothing is printed from the middle of a batch, unless that was asked for.
+  claim before io.with_stdout(_) {
+    options.partial or (last read_ledger returned ledger and ledger.open is none)
+  }
+
   ledger = read_ledger(folder)
   if ledger.open is some(batch) and not options.partial {
     message = "batch {batch.id.name} is unfinished, and --partial would show jobs half done"

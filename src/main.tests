@@ -133,6 +133,31 @@ test "a batch isn't run twice, and its name can't be used again" with scenarios 
   })
 }
 
+test "a file that differs by one byte, or only in its order, isn't the same batch" with scenarios {
+  original = "# a\nbatch b\njob j\nset x = 12\nset y = 3"
+  edited = each(
+    original.replace("# a", "# b"),
+    original.replace("12", "13"),
+    original.replace("12", "21"),
+    original.replace("3", "4"),
+  )
+  (options, exit_code) = each(("", 0), ("--stop-after 1", 4))
+  with_tool(() => {
+    write_file("jobs", original)
+    expect run_command("run db jobs {options}").exit_code == exit_code
+    before = run_command("show db --partial")
+
+    write_file("jobs", edited)
+    expect run_command("run db jobs")
+      == refusal("the store has a batch b from a different file, so rename this one")
+    expect run_command("show db --partial") == before
+
+    write_file("moved", original)
+    expect run_command("run db moved").exit_code == 0
+    expect run_command("show db") == printed("x = 12\ny = 3")
+  })
+}
+
 test "a batch with a step that could fail is refused whole" with scenarios {
   with_accounts(() => {
     write_file("bad", "batch b\njob j\nset balance.ann = 0\nset x = balance.anne")
@@ -193,6 +218,17 @@ test "a stopped batch holds the store until it's resumed" with scenarios {
     expect run_command("show db savings.ann") == printed("5100")
     expect run_command("resume db") == printed("no batch is unfinished")
     expect run_command("run db other").exit_code == 0
+  })
+}
+
+test "in the middle of a batch, no record is shown or denied without --partial" with scenarios {
+  with_accounts(() => {
+    expect run_command("run db night --stop-after 4").exit_code == 4
+
+    // The batch has changed the first, never uses the second, and has yet to create the third.
+    expect run_command("show db {each("savings.ann", "name.ann", "report")}")
+      == refusal("batch 2027-01-07 is unfinished, and --partial would show jobs half done")
+    expect run_command("show db savings.ann --partial") == printed("5000")
   })
 }
 

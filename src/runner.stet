@@ -52,6 +52,12 @@ pub RunOptions is cli.Cli
 // Runs the open batch from where it had got to. If it stops early, the pieces that were under way
 // are dropped, as they would be by a kill. The trace is held back until what it tells of is saved.
 pub fn drive<E>(edit store: Store, options: RunOptions, print: fn(Str) fails E) {
+  proved require store.unsaved_count() == 0
+
+  // Fewer than `sync_every` pieces are unsaved as any turn begins, and none is at the end.
+  claim before Store.take_turn(running, _) { running.unsaved_count() < options.sync_every }
+  claim if succeeds { store.unsaved_count() == 0 }
+
   var scheduler = Scheduler(store.ledger), ended = 0, trace = ""
   while not scheduler.is_done() and ended != options.stop_after {
     turn = store.take_turn(edit scheduler)
