@@ -1,0 +1,110 @@
+// These tests kill the real main, cut its power and fail its disk while it replaces its log with a
+// checkpoint. That takes 4 MiB of log, so a batch fills a variable with that much.
+import server/scenarios {
+  CommandResult, check_concurrent, power_loss, read_file_bytes, run_command, write_file,
+}
+import ./main
+
+const opening = """
+  batch opening
+  job open
+    set digits = 0
+    set name = "Ann"
+  job quit
+    give up if 1 == 1
+  """
+
+// A piece that's lost or repeated changes `digits`.
+fn bulky_batch(digit: Int) -> Text {
+  """
+    batch bulky-{digit}
+    job append
+      let filler = "{"x".repeat(1024)}"
+      let filler = "{"\{filler}".repeat(64)}"
+      let filler = "{"\{filler}".repeat(65)}"
+      set digits = digits * 10 + {digit}
+    """
+}
+
+// The log takes turns between two files, so `earlier` checkpoints decide which one is written next.
+fn with_checkpoints(earlier: Int, scene: fn()) {
+  scenarios.run(main.main, autostart: false, files: [("opening", opening)], () => {
+    expect run_command("run db opening").exit_code == 0
+    for digit in 1..=earlier {
+      write_file("bulky", bulky_batch(digit))
+      expect run_command("run db bulky").exit_code == 0
+    }
+
+    write_file("bulky", bulky_batch(earlier + 1))
+    scene()
+  })
+}
+
+fn expect_whole_batches(count: Int) {
+  var digits = "", status = """
+    batch opening finished: 1 job done, 1 gave up, 2 pieces committed
+      job quit gave up at line 6
+
+    """
+  for digit in 1..=count {
+    digits.add("{digit}")
+    status.add("batch bulky-{digit} finished: 1 job done, 0 gave up, 4 pieces committed\n")
+  }
+
+  expect run_command("status db") == CommandResult { stdout: status }
+  expect run_command("show db") == CommandResult { stdout: "digits = {digits}\nname = \"Ann\"\n" }
+}
+
+// Otherwise the tests below would pass without trying a checkpoint.
+test "each bulky batch ends in a checkpoint, which drops its filler" with scenarios {
+  earlier = each(0, 1)
+  with_checkpoints(earlier, () => {
+    expect run_command("run db bulky").exit_code == 0
+    sizes = ["db/log.0", "db/log.1"].map(file => read_file_bytes(file)?.size else 0)
+    expect sizes.sum() < 10_000
+    expect_whole_batches(earlier + 1)
+  })
+}
+
+test "whatever fails around a checkpoint, no batch is lost or run again" with scenarios {
+  earlier = each(0, 1)
+  with_checkpoints(earlier, () => {
+    first = simulate(() => run_command("run db bulky"))
+    if not first.stdout.contains(" finished: ") {
+      expect run_command("run db bulky").exit_code == 0
+    }
+
+    power_loss()
+    expect_whole_batches(earlier + 1)
+    expect run_command("run db opening").stderr.contains("had already finished")
+  })
+}
+
+test "a checkpoint that was cut short doesn't spoil the next one" with scenarios {
+  with_checkpoints(0, () => {
+    _ = simulate(only: [:crash, :power_loss], () => run_command("run db bulky"))
+    expect run_command("run db bulky").exit_code == 0
+    write_file("bulky", bulky_batch(2))
+    expect run_command("run db bulky").exit_code == 0
+    power_loss()
+    expect_whole_batches(2)
+  })
+}
+
+test "what `status` printed after a kill in a checkpoint survives a power cut" with scenarios {
+  with_checkpoints(each(0, 1), () => {
+    _ = simulate(only: [:crash], () => run_command("run db bulky"))
+    shown = run_command("status db")
+    expect shown.exit_code == 0
+    power_loss()
+    expect run_command("status db") == shown
+  })
+}
+
+test "a checkpoint doesn't mislead a command that runs at the same time" with scenarios {
+  (first, second) =
+    each(("run db bulky", "run db bulky"), ("run db bulky", "show db"), ("show db", "run db bulky"))
+  with_checkpoints(each(0, 1), () => check_concurrent(first, second, reads: ["show db"], busy: [
+    "in use", "is unfinished",
+  ]))
+}
