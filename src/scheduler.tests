@@ -1,8 +1,14 @@
 import random { Rng }
+import ./admission { admit }
 import ./batch_syntax { parse_batch }
-import ./chopping { ChoppedJob, chop, chop_all }
+import ./chopping { ChoppedJob, Verdict, chop, chop_all, judge_cuts }
+import ./conflicts { Conflicts }
+import ./cycles { cycle_groups }
 import ./ledger { BatchId }
+import ./reports { describe_record }
+import ./serial_orders { serial_order }
 import ./sketches { Outcome, Sketch }
+import ./stories { Story }
 
 fn begin(edit ledger: Ledger, name: Str, take jobs: List<ChoppedJob>) {
   ledger.begin(BatchId { name, digest: [0; 32] }, jobs)
@@ -19,12 +25,9 @@ fn run(edit ledger: Ledger, source: Str) -> List<Turn> {
 }
 
 // Gives each turn to any job that's ready, and now and then forgets all but the ledger, as a kill
-// would.
-fn run_at_random(sketch: Sketch, jobs: [ChoppedJob], edit rng: Rng) -> Outcome {
-  var ledger = Ledger()
-  _ = run(edit ledger, sketch.opening_source())
-  begin(edit ledger, "sketch", jobs)
-  var scheduler = Scheduler(ledger)
+// would. Returns the job of each piece, in the order that they ended.
+fn interleave_at_random(edit ledger: Ledger, edit rng: Rng) -> List<Int> {
+  var scheduler = Scheduler(ledger), ended = List<Int>()
   while not scheduler.is_done() {
     if rng.below(40) == 0 { scheduler = Scheduler(ledger) }
 
@@ -32,11 +35,20 @@ fn run_at_random(sketch: Sketch, jobs: [ChoppedJob], edit rng: Rng) -> Outcome {
     last = scheduler.ready.size - 1
     chosen = scheduler.ready.remove(if rng.chance(0.5) { last } else { rng.between(0, last) })
     scheduler.ready.push_front(chosen)
-    _ = scheduler.take_turn(edit ledger)
+    turn = scheduler.take_turn(edit ledger)
+    if turn.event is :ran(_, some(_)) { ended.push(turn.job) }
     expect scheduler.running_pieces_agree()
   }
 
   expect scheduler.locks.is_empty()
+  ended
+}
+
+fn run_at_random(sketch: Sketch, jobs: [ChoppedJob], edit rng: Rng) -> Outcome {
+  var ledger = Ledger()
+  _ = run(edit ledger, sketch.opening_source())
+  begin(edit ledger, "sketch", jobs)
+  _ = interleave_at_random(edit ledger, edit rng)
   gave_up = ledger.open_jobs().map(progress => progress.gave_up_at is not none)
   ledger.finish()
   records = List.filled_by(
@@ -75,6 +87,56 @@ test "that test would notice a cut on a cycle" {
   }
 
   expect wrong > 0
+}
+
+// Returns false if the batch isn't admitted.
+fn expect_serial_runs(story: Story, edit rng: Rng) -> Bool {
+  var opened = Ledger()
+  _ = run(edit opened, story.opening_source())
+  batch = parse_batch(story.source())
+  admit(batch.jobs, opened.records) catch _ { return false }
+  jobs = chop_all(batch.jobs)
+  for _ in 0..4 {
+    var ledger = copy opened
+    begin(edit ledger, "story", jobs)
+    expected = story.one_at_a_time(serial_order(jobs, interleave_at_random(edit ledger, edit rng)))
+    ledger.finish()
+    names = ledger.records.keys().sorted()
+    expect names.map(name => describe_record(name, ledger.records[name])).join("")
+      == expected.records
+    expect ledger.finished["story"].give_ups.map(give_up => give_up.job) == expected.gave_up
+  }
+
+  true
+}
+
+test "so does a larger batch, with texts, new records and several variables" (seed: u32) {
+  var rng = random.stream(seed, 1)
+  expect expect_serial_runs(Story.from_seed(seed, max_jobs: each(4, 24), max_steps: 10), edit rng)
+}
+
+test "a batch is admitted exactly when no step can get stuck, and then none does" (seed: u32) {
+  story = Story.from_seed(seed, max_jobs: 4, max_steps: 6, slips: each(0.03, 0.15))
+  var rng = random.stream(seed, 1)
+  expect expect_serial_runs(story, edit rng) == not story.can_get_stuck()
+}
+
+test "generated batches have both cuts and cycles, and slips get some of them refused" {
+  var verdicts = List<Verdict>(), refused = 0
+  for seed in u32(0)..100 {
+    jobs = parse_batch(Story.from_seed(seed, max_jobs: 24, max_steps: 10).source()).jobs
+    for job, groups in cycle_groups(Conflicts(jobs)) {
+      verdicts.append(judge_cuts(jobs[job].steps, groups))
+    }
+
+    if Story.from_seed(seed, max_jobs: 4, max_steps: 6, slips: 0.15).can_get_stuck() {
+      refused += 1
+    }
+  }
+
+  expect verdicts.count(verdict => verdict is :cut) > verdicts.size / 5
+  expect verdicts.count(verdict => verdict is :on_a_cycle(_, _)) > verdicts.size / 5
+  expect 20 < refused < 80
 }
 
 test "a short job waits for one piece of a long job, and not for all of it" {
