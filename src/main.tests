@@ -1,5 +1,8 @@
 // These tests run the real main on a simulated machine.
 import server/scenarios { CommandResult, run_command, start_command, write_file }
+import ./chopping { chop_all }
+import ./serial_orders { serial_order }
+import ./stories { Story }
 
 const opening: [u8] = embed "../examples/opening.jobs"
 const night: [u8] = embed "../examples/night.jobs"
@@ -241,6 +244,39 @@ test "a batch can be run one piece at a time" with scenarios {
     expect run_command("resume db --stop-after 1") == printed(night_summary)
     expect run_command("show db letter.ann") == printed("Dear Ann,\nyour savings earned 100.")
     expect run_command("resume db --stop-after 0").exit_code == 2
+  })
+}
+
+// The job of each piece that a generated batch's trace says has ended.
+fn jobs_of_ended_pieces(trace: Str) -> List<Int> {
+  ends = trace.lines().filter(line => line.ends_with(" commits") or line.contains(" gives up "))
+  ends.map(line => line.cut(' ').0.trim_prefix("j").to_int() else panic("a story's job"))
+}
+
+test "a generated batch that's stopped again and again ends as a one-at-a-time run would" (
+  seed: u32,
+  stop_after: u8,
+  sync_every: u8,
+) with scenarios {
+  story = Story.from_seed(seed, max_jobs: 8, max_steps: 8)
+  options = "--trace --stop-after {stop_after % 12 + 1} --sync-every {sync_every % 12 + 1}"
+  with_tool(() => {
+    write_file("first", story.opening_source())
+    write_file("story", story.source())
+    expect run_command("run db first").exit_code == 0
+
+    var last = run_command("run db story {options}"), trace = copy last.stdout
+    while last.exit_code == 4 {
+      last = run_command("resume db {options}")
+      trace.add(last.stdout)
+    }
+
+    expect last.exit_code == 0
+    jobs = chop_all(parse_batch(story.source()).jobs)
+    expected = story.one_at_a_time(serial_order(jobs, jobs_of_ended_pieces(trace)))
+    expect run_command("show db") == CommandResult { stdout: expected.records }
+    give_ups = last.stdout.lines().filter(line => line.contains(" gave up at "))
+    expect give_ups.map(line => copy line.words().list()[1]) == expected.gave_up
   })
 }
 
