@@ -5,6 +5,8 @@
 // record's stands for a chain of conflicts, since the steps that have a conflict on one record are
 // all connected by those. So two steps of a job are on a cycle that has both kinds of edge exactly
 // when their edges to the job are in the same block, or biconnected component.
+part proofs/blocks
+
 import graph { Network }
 import ./conflicts { Conflicts }
 
@@ -39,33 +41,94 @@ pub fn cycle_groups(conflicts: Conflicts) -> List<List<Int>> {
 // is the earliest visit that the node or its descendants have an edge to.
 type Visit { node: Size, parent: Size?, lowest: Size, edges_tried: Size = 0 }
 
+// A number for each node.
+spec data Sides { of: List<Int> }
+
+// With `hub` taken out, no edge joins two sides. And each edge to `hub` is labeled with the side
+// that it comes from, so two of them have the same label if a path around `hub` joins them.
+spec fn separates(edges: [(Int, Int)], labels: [Int], hub: Int, sides: Sides) -> Bool {
+  labels.size == edges.size and every number, (a, b) in edges {
+    0 <= a < sides.of.size
+      and 0 <= b < sides.of.size
+      and (a == hub or sides.of[a] == if b == hub { labels[number] } else { sides.of[b] })
+  }
+}
+
 // Labels each edge with its block, by Hopcroft and Tarjan's method.
 fn edge_blocks(node_count: Size, edges: [(Int, Int)]) -> List<Int> {
+  claim result.size == edges.size
+  claim every hub in 0..node_count {
+    any sides: Sides { separates(edges, result, hub, sides) }
+  }
+
   network = Network.undirected(node_count, edges) else panic("a batch has under 2^30 accesses")
   var visits = List<Visit>(), positions = List<Size?>.filled(node_count, none)
   for root in 0..node_count {
+    invariant is_search(network, visits, positions) and is_finished(network, visits)
+    invariant every node in 0..root { positions[node] is not none }
+
     if positions[root] is none { search(network, root, edit visits, edit positions) }
   }
 
   // The edge above a visit begins a block, unless something below it leads above its parent.
   var blocks = List<Int>()
   for position, visit in visits {
+    invariant blocks.size == position and are_blocks(visits, blocks)
+
     blocks.push(
       if visit.parent is some(parent) and visit.lowest < parent { blocks[parent] } else { position }
     )
   }
 
   // Any edge is in the same block as the edge above its deeper end.
-  edges.map(((a, b)) => {
+  labels = edges.map(((a, b)) => {
     (some(first), some(second)) = (positions[a], positions[b]) else panic("all were visited")
     blocks[max(first, second)]
   })
+
+  prove is_tree(visits) and is_settled(visits)
+  prove every number, (a, b) in edges {
+    is_labeled(visits, positions, blocks, a, b, labels[number])
+  } by {
+    edge_is_followed(network, visits, positions, edges[number].0, edges[number].1, number)
+    edge_is_followed(network, visits, positions, edges[number].1, edges[number].0, number)
+  }
+
+  prove every hub in 0..node_count {
+    any sides: Sides { separates(edges, labels, hub, sides) }
+  } by {
+    blocks_separate(visits, positions, blocks, edges, labels, hub)
+  }
+
+  labels
 }
 
 // The path back to the root is kept in `visits`, since it may be as long as the batch.
 fn search(network: Network, root: Size, edit visits: List<Visit>, edit positions: [Size?]) {
+  proved require is_search(network, visits, positions) and is_finished(network, visits)
+  proved require root < positions.size and positions[root] is none
+  claim is_search(network, visits, positions) and is_finished(network, visits)
+  claim every node in 0..positions.size {
+    if node == root or (old positions)[node] is not none { positions[node] is not none }
+  }
+
   var current = enter(root, none, edit visits, edit positions)
   loop {
+    invariant positions.size == old positions.size and current < visits.size
+    invariant every node in 0..positions.size {
+      if node == root or (old positions)[node] is not none { positions[node] is not none }
+    }
+
+    invariant are_positions(network, visits, positions)
+    invariant is_tree(visits)
+    invariant descends(visits, current, visits.size - 1)
+    invariant has_followed(network, visits, positions)
+
+    // Only the visits on the path to the current one have work left.
+    invariant every at in 0..visits.size {
+      is_done(network, visits, at) or (at <= current and descends(visits, at, current))
+    }
+
     visit = visits[current]
     if network.successors(visit.node).get(visit.edges_tried) is some(neighbor) {
       visits[current].edges_tried += 1
