@@ -1,6 +1,7 @@
 // Which steps of a batch conflict. Two do if they're in different jobs, use the same record, and at
 // least one of them writes it. The pairs aren't listed, since one busy record would make billions.
-import ./jobs { Job, Mode, footprint }
+import ./conflict_graph { Place, in_conflict, is_place }
+import ./jobs { Job, Mode, Step, footprint }
 
 // One step's use of one record.
 pub data Access { job: Size, step: Size, record: Size, mode: Mode }
@@ -16,27 +17,192 @@ pub type Conflicts {
   first_steps: List<Size> = [0],
   first_accesses: List<Size> = [0],
 }
+  claim @first_steps.size > 0 and @first_accesses.size > 0
+
+  // Each access is between the first and the last of its record's users, and of its writers if it's
+  // a write.
+  claim every at, access in @accesses {
+    access.record < @records.size
+      and spans(@records[access.record].users, at, @accesses.size)
+      and (access.mode is :read or spans(@records[access.record].writers, at, @accesses.size))
+  }
+  claim every record in @records {
+    (every user in record.users { user < @accesses.size })
+      and every writer in record.writers { writer < @accesses.size }
+  }
+
+  claim every later in 0..@accesses.size {
+    every earlier in 0..later { @accesses[earlier].job <= @accesses[later].job }
+  }
+
+spec fn spans(positions: [Size], at: Int, size: Int) -> Bool {
+  positions.size > 0 and positions[0] <= at <= positions[positions.size - 1] < size
+}
+
+pub spec fn are_rivals(a: Access, b: Access) -> Bool {
+  a.job != b.job and a.record == b.record and (a.mode is :write or b.mode is :write)
+}
+
+pub spec fn Conflicts.step_at(self, place: Place) -> Int {
+  (@first_steps.get(place.job) else 0) + place.step
+}
+
+// Each of the batch's steps has a number.
+pub spec fn Conflicts.numbers_steps(self, jobs: [Job]) -> Bool {
+  @first_steps.size == jobs.size + 1
+    and @first_steps[0] == 0
+    and @first_steps[jobs.size] == @first_accesses.size - 1
+    and every number, job in jobs {
+      @first_steps[number + 1] == @first_steps[number] + job.steps.size
+        and @first_steps[number + 1] < @first_accesses.size
+    }
+}
+
+pub spec fn Conflicts.has_rivals(self, a: Place, b: Place) -> Bool {
+  any first in @accesses {
+    any second in @accesses {
+      first.step == @step_at(a) and second.step == @step_at(b) and are_rivals(first, second)
+    }
+  }
+}
+
+// Each conflict among the batch's steps is between two of the accesses.
+pub spec fn Conflicts.covers(self, jobs: [Job]) -> Bool {
+  @numbers_steps(jobs) and every a: Place, b: Place {
+    if in_conflict(jobs, a, b) { @has_rivals(a, b) }
+  }
+}
+
+// There's an access for each record that the step uses. `numbers` has each record's number.
+spec fn is_listed(
+  accesses: [Access],
+  numbers: Map<Text, Size>,
+  job: Int,
+  number: Int,
+  step: Step,
+) -> Bool {
+  every name: Text {
+    if step.touches(name) {
+      has_access(accesses, numbers, job, number, name, step.writes(name))
+    }
+  }
+}
+
+spec fn has_access(
+  accesses: [Access],
+  numbers: Map<Text, Size>,
+  job: Int,
+  step: Int,
+  name: Text,
+  writes: Bool,
+) -> Bool {
+  any access in accesses {
+    access.job == job
+      and access.step == step
+      and numbers.get(name) == access.record
+      and (access.mode is :write) == writes
+  }
+}
+
+spec fn keeps_numbers(was: Map<Text, Size>, now: Map<Text, Size>) -> Bool {
+  every name: Text {
+    if was.has(name) { now.get(name) == was.get(name) }
+  }
+}
+
+proof fn stays_listed(
+  was: [Access],
+  now: [Access],
+  old_numbers: Map<Text, Size>,
+  numbers: Map<Text, Size>,
+) {
+  require was.is_prefix_of(now), keeps_numbers(old_numbers, numbers)
+  claim every job: Int, number: Int, step: Step {
+    if is_listed(was, old_numbers, job, number, step) { is_listed(now, numbers, job, number, step) }
+  }
+}
 
 pub fn Conflicts.new(jobs: [Job]) -> Conflicts {
+  claim result.covers(jobs)
+
   var conflicts = Conflicts {}, numbers = Map<Text, Size>()
   for job_number, job in jobs {
-    for index in 0..job.steps.size {
-      for name, mode in footprint(job.steps[index..index + 1]) {
-        record = numbers.get_or_insert(name, conflicts.records.size)
-        if record == conflicts.records.size { conflicts.records.push(Record { name }) }
-        conflicts.add(Access { job: job_number, step: conflicts.step_count(), record, mode })
+    invariant conflicts.numbers_steps(jobs[..job_number])
+    invariant every access in conflicts.accesses { access.job <= job_number }
+    invariant every done in 0..job_number {
+      every index, step in jobs[done].steps {
+        is_listed(conflicts.accesses, numbers, done, conflicts.first_steps[done] + index, step)
       }
-
-      conflicts.first_accesses.push(conflicts.accesses.size)
     }
 
-    conflicts.first_steps.push(conflicts.step_count())
+    spec was = conflicts.accesses
+    spec old_numbers = numbers
+    conflicts.add_job(job_number, job, edit numbers)
+    proof stays_listed(was, conflicts.accesses, old_numbers, numbers)
   }
 
   conflicts
 }
 
+fn Conflicts.add_job(edit self, number: Size, job: Job, edit numbers: Map<Text, Size>) {
+  spec first = old @first_accesses.size - 1
+  proved require every access in @accesses { access.job <= number }
+  claim every access in @accesses { access.job <= number }
+  claim (old @accesses).is_prefix_of(@accesses) and keeps_numbers(old numbers, numbers)
+  claim @first_accesses.size == first + job.steps.size + 1
+  claim @first_steps == old @first_steps + [Size(@first_accesses.size - 1)]
+  claim every index, step in job.steps {
+    is_listed(@accesses, numbers, number, first + index, step)
+  }
+
+  for index in 0..job.steps.size {
+    invariant every access in @accesses { access.job <= number }
+    invariant (old @accesses).is_prefix_of(@accesses) and keeps_numbers(old numbers, numbers)
+    invariant @first_accesses.size == first + index + 1 and @first_steps == old @first_steps
+    invariant every done in 0..index {
+      is_listed(@accesses, numbers, number, first + done, job.steps[done])
+    }
+
+    spec was = @accesses
+    spec old_numbers = numbers
+    @add_step(number, footprint(job.steps[index..index + 1]), edit numbers)
+    proof stays_listed(was, @accesses, old_numbers, numbers)
+    prove is_listed(@accesses, numbers, number, first + index, job.steps[index])
+  }
+
+  @first_steps.push(@step_count())
+}
+
+fn Conflicts.add_step(edit self, job: Size, modes: Map<Text, Mode>, edit numbers: Map<Text, Size>) {
+  spec step = old @first_accesses.size - 1
+  proved require every access in @accesses { access.job <= job }
+  claim every access in @accesses { access.job <= job }
+  claim (old @accesses).is_prefix_of(@accesses) and keeps_numbers(old numbers, numbers)
+  claim @first_accesses.size == step + 2 and @first_steps == old @first_steps
+  claim every name, mode in modes {
+    has_access(@accesses, numbers, job, step, name, mode is :write)
+  }
+
+  for name, mode in modes {
+    invariant every access in @accesses { access.job <= job }
+    invariant (old @accesses).is_prefix_of(@accesses) and keeps_numbers(old numbers, numbers)
+    invariant @first_accesses.size == step + 1 and @first_steps == old @first_steps
+    invariant every done, how in modes {
+      _rest.has(done) or has_access(@accesses, numbers, job, step, done, how is :write)
+    }
+
+    record = numbers.get_or_insert(name, @records.size)
+    if record == @records.size { @records.push(Record { name }) }
+    @add(Access { job, step: @step_count(), record, mode })
+  }
+
+  @first_accesses.push(@accesses.size)
+}
+
 fn Conflicts.add(edit self, access: Access) {
+  proved require every earlier in @accesses { earlier.job <= access.job }
+  claim @accesses == old @accesses + [access]
+
   edit record = @records[access.record]
   record.users.push(@accesses.size)
   if access.mode is :write { record.writers.push(@accesses.size) }
@@ -59,6 +225,8 @@ pub fn Conflicts.rivals(self, access: Access) -> [Size] {
 }
 
 pub fn Conflicts.has_conflict(self, access: Access) -> Bool {
+  claim if any other in @accesses { are_rivals(access, other) } { result }
+
   // The rivals are in the order of their jobs, so if any is in another job, one of the ends is.
   rivals = @rivals(access)
   [rivals.first_items(1), rivals.last_items(1)].any(

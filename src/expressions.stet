@@ -23,7 +23,13 @@ pub data Expression { terms: List<Term> }
 
 pub type KindError = unknown(Name) | arithmetic_on_text
 
+pub spec fn Expression.loads(self, name: Name) -> Bool {
+  any term in @terms { term is :load(loaded) and loaded == name }
+}
+
 pub fn Expression.records(self) -> List<Text> {
+  claim every record: Text { result.has(record) == @loads(:record(record)) }
+
   @terms.filter_map(term => if term is :load(:record(record)) { record } else { none })
 }
 

@@ -43,10 +43,39 @@ pub table Mode | verb: Str {
 
 pub fn Step.may_give_up(self) -> Bool { @action is :give_up_if(_, _, _) }
 
+pub spec fn Step.writes(self, record: Text) -> Bool {
+  @action is :set_record(written, _) and written == record
+}
+
+pub spec fn Step.reads(self, record: Text) -> Bool {
+  match @action {
+    :set_record(_, value) | :set_variable(_, value) => value.loads(:record(record))
+    :give_up_if(left, _, right) => left.loads(:record(record)) or right.loads(:record(record))
+  }
+}
+
+pub spec fn Step.touches(self, record: Text) -> Bool { @reads(record) or @writes(record) }
+
 // Returns each record that these steps use, and whether any of them writes it.
 pub fn footprint(steps: [Step]) -> Map<Text, Mode> {
+  claim every record: Text {
+    result.has(record) == any step in steps { step.touches(record) }
+  }
+
+  claim every record: Text {
+    (result.get(record) == :write) == any step in steps { step.writes(record) }
+  }
+
   var modes = Map<Text, Mode>()
-  for step in steps {
+  for done, step in steps {
+    invariant every record: Text {
+      modes.has(record) == any at in 0..done { steps[at].touches(record) }
+    }
+
+    invariant every record: Text {
+      (modes.get(record) == :write) == any at in 0..done { steps[at].writes(record) }
+    }
+
     for record in step.records_read() {
       if not modes.has(record) { modes[record] = :read }
     }
@@ -58,6 +87,8 @@ pub fn footprint(steps: [Step]) -> Map<Text, Mode> {
 }
 
 fn Step.records_read(self) -> List<Text> {
+  claim every record: Text { result.has(record) == @reads(record) }
+
   match @action {
     :set_record(_, value) | :set_variable(_, value) => value.records()
     :give_up_if(left, _, right) => left.records() + right.records()

@@ -1,0 +1,33 @@
+// The conflict graph of SPEC.md, as the claims about cycles and cuts describe it. None of this
+// runs.
+import ./jobs { Job, Step }
+
+// A step, by the position of its job in the batch and its own position in that job.
+pub spec data Place { job: Int, step: Int }
+
+pub spec fn is_place(jobs: [Job], place: Place) -> Bool {
+  0 <= place.job < jobs.size and 0 <= place.step < jobs[place.job].steps.size
+}
+
+pub spec fn clash_on(a: Step, b: Step, record: Text) -> Bool {
+  a.touches(record) and b.touches(record) and (a.writes(record) or b.writes(record))
+}
+
+// Two steps of different jobs use one record, and at least one of them writes it.
+pub spec fn in_conflict(jobs: [Job], a: Place, b: Place) -> Bool {
+  is_place(jobs, a) and is_place(jobs, b) and a.job != b.job and any record: Text {
+    clash_on(jobs[a.job].steps[a.step], jobs[b.job].steps[b.step], record)
+  }
+}
+
+// A path that leaves a job and comes back to it, by conflicts and by the links of other jobs. If
+// its ends were in different pieces, the link between those would close a cycle of both kinds.
+pub spec fn is_detour(jobs: [Job], path: [Place]) -> Bool {
+  path.size > 1
+    and path[0].job == path[path.size - 1].job
+    and (every place in path { is_place(jobs, place) })
+    and every at in 1..path.size {
+      in_conflict(jobs, path[at - 1], path[at])
+        or (path[at - 1].job == path[at].job and path[at].job != path[0].job)
+    }
+}
