@@ -1,5 +1,6 @@
 // Decides where each job may be cut, and cuts it there.
 import bytes { Bytes }
+import ./conflict_graph { Place, is_detour }
 import ./conflicts { Conflicts }
 import ./cycles { cycle_groups }
 import ./jobs { Job, Step }
@@ -18,7 +19,26 @@ pub type ChoppedJob { pub readonly name: Text, pub readonly pieces: List<List<St
 // The format identifies fields by a short hash, which is the same for `name` and `pieces`.
 pub ChoppedJob is Bytes { name as "job_name" }
 
+// No cut falls between the steps at these two positions.
+pub spec fn ChoppedJob.keeps_together(self, a: Int, b: Int) -> Bool {
+  every count in 1..@pieces.size {
+    (a < step_count(@pieces[..count])) == (b < step_count(@pieces[..count]))
+  }
+}
+
 pub fn chop_all(jobs: [Job]) -> List<ChoppedJob> {
+  // Each job's pieces are its steps, each once and in order.
+  claim result.size == jobs.size and every number, job in jobs {
+    result[number].name == job.name and result[number].pieces.flat_map(piece => piece) == job.steps
+  }
+
+  // No cycle has both a conflict and a link between two pieces of one job.
+  claim every path: List<Place> {
+    if is_detour(jobs, path) {
+      result[path[0].job].keeps_together(path[0].step, path[path.size - 1].step)
+    }
+  }
+
   groups = cycle_groups(Conflicts(jobs))
   List.filled_by(jobs.size, number => chop(jobs[number], groups[number]))
 }

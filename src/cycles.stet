@@ -5,36 +5,90 @@
 // record's stands for a chain of conflicts, since the steps that have a conflict on one record are
 // all connected by those. So two steps of a job are on a cycle that has both kinds of edge exactly
 // when their edges to the job are in the same block, or biconnected component.
-part proofs/blocks
+part proofs/blocks, proofs/detours
 
 import graph { Network }
-import ./conflicts { Conflicts }
+import ./conflict_graph { Place, in_conflict, is_detour, is_place }
+import ./conflicts { Conflicts, are_rivals }
+import ./jobs { Job }
+
+// Each step has a number, and the two ends of every detour have the same one.
+pub spec fn joins_detours(jobs: [Job], groups: [List<Int>]) -> Bool {
+  groups.size == jobs.size
+    and (every number, job in jobs { groups[number].size == job.steps.size })
+    and every path: List<Place> {
+      if is_detour(jobs, path) {
+        groups[path[0].job][path[0].step] == groups[path[0].job][path[path.size - 1].step]
+      }
+    }
+}
 
 // Returns a number for each step of each job. Two steps of a job have the same one if a path that
 // uses none of that job's own links leads from one to the other.
 pub fn cycle_groups(conflicts: Conflicts) -> List<List<Int>> {
+  claim every jobs: List<Job> {
+    if conflicts.covers(jobs) { joins_detours(jobs, result) }
+  }
+
+  edges = edges_of(conflicts)
+  blocks =
+    edge_blocks(conflicts.step_count() + conflicts.job_count() + conflicts.record_count(), edges)
+  groups = List.filled_by(
+    conflicts.job_count(),
+    job => copy blocks[conflicts.first_step(job)..conflicts.first_step(job + 1)],
+  )
+  prove every jobs: List<Job> {
+    if conflicts.covers(jobs) { joins_detours(jobs, groups) }
+  } by {
+    blocks_join_detours(jobs, conflicts, edges, blocks, groups)
+  }
+
+  groups
+}
+
+// The steps are the first nodes, then come the jobs, and then the records.
+fn edges_of(conflicts: Conflicts) -> List<(Int, Int)> {
+  claim every jobs: List<Job> {
+    if conflicts.covers(jobs) { has_links(jobs, conflicts, result, jobs.size) }
+  }
+
+  claim has_conflict_edges(conflicts, result, conflicts.accesses.size)
+
   first_job_node = conflicts.step_count()
   first_record_node = first_job_node + conflicts.job_count()
 
   // An edge from a step to its job has the step's number.
   var edges = List<(Int, Int)>()
   for job in 0..conflicts.job_count() {
+    invariant every jobs: List<Job> {
+      if conflicts.covers(jobs) {
+        edges.size == conflicts.first_step(job) and has_links(jobs, conflicts, edges, job)
+      }
+    }
+
+    spec earlier = edges
     for step in conflicts.first_step(job)..conflicts.first_step(job + 1) {
+      invariant earlier.is_prefix_of(edges)
+        and edges.size == earlier.size + step - conflicts.first_step(job)
+      invariant every at in earlier.size..edges.size {
+        edges[at].0 == at - earlier.size + conflicts.first_step(job)
+          and edges[at].1 == first_job_node + job
+      }
+
       edges.push((step, first_job_node + job))
     }
   }
 
-  for access in conflicts.accesses {
+  spec links = edges
+  for done, access in conflicts.accesses {
+    invariant links.is_prefix_of(edges) and has_conflict_edges(conflicts, edges, done)
+
     if conflicts.has_conflict(access) {
       edges.push((access.step, first_record_node + access.record))
     }
   }
 
-  blocks = edge_blocks(first_record_node + conflicts.record_count(), edges)
-  List.filled_by(
-    conflicts.job_count(),
-    job => copy blocks[conflicts.first_step(job)..conflicts.first_step(job + 1)],
-  )
+  edges
 }
 
 // A node of a depth-first search, which is known by its position in the order of visits. `lowest`
