@@ -1,6 +1,10 @@
 // Decides where each job may be cut, and cuts it there.
+part proofs/rings
+
 import bytes { Bytes }
-import ./conflict_graph { Place, is_detour }
+import ./conflict_graph {
+  Place, Precedence, Route, in_conflict, is_detour, is_place, is_ring, time_of,
+}
 import ./conflicts { Conflicts }
 import ./cycles { cycle_groups }
 import ./jobs { Job, Step }
@@ -26,6 +30,26 @@ pub spec fn ChoppedJob.keeps_together(self, a: Int, b: Int) -> Bool {
   }
 }
 
+pub spec fn keeps_detours(jobs: [Job], chopped: [ChoppedJob]) -> Bool {
+  chopped.size == jobs.size and every route: Route {
+    path = route.places
+    if is_detour(jobs, path) {
+      chopped[path[0].job].keeps_together(path[0].step, path[path.size - 1].step)
+    }
+  }
+}
+
+// `times` says when each step of each job takes effect, and a piece's steps all do at once.
+pub spec fn runs_pieces_whole(chopped: [ChoppedJob], times: [List<Int>]) -> Bool {
+  every a: Place, b: Place {
+    if 0 <= a.job < chopped.size
+        and a.job == b.job
+        and chopped[a.job].keeps_together(a.step, b.step) {
+      time_of(times, a) == time_of(times, b)
+    }
+  }
+}
+
 pub fn chop_all(jobs: [Job]) -> List<ChoppedJob> {
   // Each job's pieces are its steps, each once and in order.
   claim result.size == jobs.size and every number, job in jobs {
@@ -33,14 +57,24 @@ pub fn chop_all(jobs: [Job]) -> List<ChoppedJob> {
   }
 
   // No cycle has both a conflict and a link between two pieces of one job.
-  claim every path: List<Place> {
-    if is_detour(jobs, path) {
-      result[path[0].job].keeps_together(path[0].step, path[path.size - 1].step)
-    }
+  claim keeps_detours(jobs, result)
+
+  // So in whatever order the pieces take effect, the jobs can't each have to go before the next in
+  // a ring. Such a ring is what would leave them no one-at-a-time order.
+  claim every times: List<List<Int>>, ring: List<Precedence> {
+    if runs_pieces_whole(result, times) { not is_ring(jobs, times, ring) }
   }
 
   groups = cycle_groups(Conflicts(jobs))
-  List.filled_by(jobs.size, number => chop(jobs[number], groups[number]))
+  chopped = List.filled_by(jobs.size, number => chop(jobs[number], groups[number]))
+  prove keeps_detours(jobs, chopped)
+  prove every times: List<List<Int>>, ring: List<Precedence> {
+    if runs_pieces_whole(chopped, times) { not is_ring(jobs, times, ring) }
+  } by {
+    has_no_ring(jobs, chopped, times, ring)
+  }
+
+  chopped
 }
 
 // `groups` has a number for each step, which is the same for steps that are on a cycle together.

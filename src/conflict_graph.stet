@@ -20,6 +20,9 @@ pub spec fn in_conflict(jobs: [Job], a: Place, b: Place) -> Bool {
   }
 }
 
+// A path of any length, where a plain list in a claim would have to fit in memory.
+pub spec data Route { places: List<Place> }
+
 // A path that leaves a job and comes back to it, by conflicts and by the links of other jobs. If
 // its ends were in different pieces, the link between those would close a cycle of both kinds.
 pub spec fn is_detour(jobs: [Job], path: [Place]) -> Bool {
@@ -30,4 +33,22 @@ pub spec fn is_detour(jobs: [Job], path: [Place]) -> Bool {
       in_conflict(jobs, path[at - 1], path[at])
         or (path[at - 1].job == path[at].job and path[at].job != path[0].job)
     }
+}
+
+pub spec fn time_of(times: [List<Int>], place: Place) -> Int {
+  if times.get(place.job) is some(job) { job.get(place.step) else 0 } else { 0 }
+}
+
+// Two steps in conflict, in the order that they took effect. A one-at-a-time run that does the same
+// has to have their jobs in that order too.
+pub spec data Precedence { earlier: Place, later: Place }
+
+// Each of several jobs has to go before the next, and the last before the first.
+pub spec fn is_ring(jobs: [Job], times: [List<Int>], ring: [Precedence]) -> Bool {
+  ring.size > 0 and every at, link in ring {
+    in_conflict(jobs, link.earlier, link.later)
+      and time_of(times, link.earlier) < time_of(times, link.later)
+      and link.later.job == ring[if at + 1 < ring.size { at + 1 } else { 0 }].earlier.job
+      and every other in 0..at { ring[other].earlier.job != link.earlier.job }
+  }
 }

@@ -8,7 +8,7 @@
 part proofs/blocks, proofs/detours
 
 import graph { Network }
-import ./conflict_graph { Place, in_conflict, is_detour, is_place }
+import ./conflict_graph { Place, Route, in_conflict, is_detour, is_place }
 import ./conflicts { Conflicts, are_rivals }
 import ./jobs { Job }
 
@@ -16,7 +16,8 @@ import ./jobs { Job }
 pub spec fn joins_detours(jobs: [Job], groups: [List<Int>]) -> Bool {
   groups.size == jobs.size
     and (every number, job in jobs { groups[number].size == job.steps.size })
-    and every path: List<Place> {
+    and every route: Route {
+      path = route.places
       if is_detour(jobs, path) {
         groups[path[0].job][path[0].step] == groups[path[0].job][path[path.size - 1].step]
       }

@@ -133,11 +133,12 @@ proof fn blocks_join_detours(
   claim joins_detours(jobs, groups)
 
   prove every number, job in jobs { groups[number].size == job.steps.size }
-  prove every path: List<Place> {
+  prove every route: Route {
+    path = route.places
     if is_detour(jobs, path) {
       groups[path[0].job][path[0].step] == groups[path[0].job][path[path.size - 1].step]
     }
   } by {
-    detour_has_one_block(jobs, conflicts, edges, blocks, path)
+    detour_has_one_block(jobs, conflicts, edges, blocks, route.places)
   }
 }
