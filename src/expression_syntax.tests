@@ -1,4 +1,4 @@
-import ./expressions { KindError }
+import ./expressions { KindError, Stuck }
 import ./values { Kind, Value }
 
 fn parse(text: Str) -> Expression {
@@ -20,7 +20,7 @@ fn known(name: Name) -> Value? {
 fn kind_of(text: Str) -> Kind { parse(text).kind(name => known(name)?.kind()) }
 
 fn value_of(text: Str) -> Text {
-  value = parse(text).evaluate(name => known(name) else panic("an unknown name"))
+  value = parse(text).evaluate(known)
   expect value.kind() == kind_of(text)
   value.plain_text()
 }
@@ -59,6 +59,11 @@ test "what couldn't be evaluated has no kind" {
     each("name.ann + 1", "1 * name.ann", `-"1"`, `"{fee}" / 2`)
   ) fails KindError.arithmetic_on_text
   expect kind_of(`"{nobody}"`) fails KindError.unknown(:record("nobody"))
+}
+
+test "and would get stuck if it were evaluated all the same" {
+  expression = parse(each("name.ann + 1", `"{fee}" / 2`, `"{nobody}"`))
+  expect expression.evaluate(known) fails Stuck {}
 }
 
 test "mistakes are reported with their column" {

@@ -1,5 +1,7 @@
 // The expressions in a job's steps. Once `Expression.kind` has accepted one, evaluating it can't
 // fail, which is what lets a job promise to finish its later pieces.
+part proofs/kinds
+
 import big
 import ./values { Kind, Value }
 
@@ -23,6 +25,17 @@ pub data Expression { terms: List<Term> }
 
 pub type KindError = unknown(Name) | arithmetic_on_text
 
+// A name has no value, an operand is missing, a value is of the wrong kind, or a divisor is zero.
+pub data Stuck {}
+
+// The kind of each name that an expression can count on.
+pub spec data Kinds { of: SpecMap<Name, Kind> }
+
+// The kind of the expression's value, unless its terms don't fit together.
+pub spec fn Expression.kind_in(self, kinds: Kinds) -> Kind? {
+  (try stack_after(@terms, @terms.size, kinds)).last()
+}
+
 pub spec fn Expression.loads(self, name: Name) -> Bool {
   any term in @terms { term is :load(loaded) and loaded == name }
 }
@@ -35,8 +48,20 @@ pub fn Expression.records(self) -> List<Text> {
 
 // Returns the kind of the expression's value, given the kind of each name that exists.
 pub fn Expression.kind(self, kind_of: fn(Name) -> Kind?) -> Kind {
+  claim every kinds: Kinds {
+    if succeeds and every name: Name { kind_of(name) == kinds.of.get(name) } {
+      @kind_in(kinds) == result
+    }
+  }
+
   var stack = List<Kind>()
-  for term in @terms {
+  for done, term in @terms {
+    invariant every kinds: Kinds {
+      if every name: Name { kind_of(name) == kinds.of.get(name) } {
+        stack_after(@terms, done, kinds) is some(expected) and expected == stack
+      }
+    }
+
     match term {
       :constant(value) => stack.push(value.kind())
       :load(name) => stack.push(kind_of(name) else fail KindError.unknown(name))
@@ -52,43 +77,77 @@ pub fn Expression.kind(self, kind_of: fn(Name) -> Kind?) -> Kind {
   pop(edit stack)
 }
 
-fn replace_numbers(edit stack: List<Kind>, count: Int) {
-  for _ in 0..count {
+fn replace_numbers(edit stack: List<Kind>, count: Size) {
+  claim if succeeds {
+    after_arithmetic(old stack, count) is some(expected) and expected == stack
+  }
+
+  for done in 0..count {
+    invariant done <= old stack.size and stack == (old stack)[..old stack.size - done]
+    invariant every at in stack.size..old stack.size { (old stack)[at] is :number }
+
     if pop(edit stack) is not :number { fail KindError.arithmetic_on_text }
   }
 
   stack.push(:number)
 }
 
-pub fn Expression.evaluate(self, value_of: fn(Name) -> Value) -> Value {
+pub fn Expression.evaluate(self, value_of: fn(Name) -> Value?) -> Value {
+  // It never gets stuck if it has a kind, whatever values of their kinds the names have.
+  claim every kinds: Kinds {
+    if every name, kind in kinds.of { value_of(name)?.kind() == kind } {
+      if @kind_in(kinds) is some(kind) { succeeds and result.kind() == kind }
+    }
+  }
+
   var stack = List<Value>()
-  for term in @terms {
+  for done, term in @terms {
+    invariant every kinds: Kinds {
+      if (every name, kind in kinds.of { value_of(name)?.kind() == kind })
+          and @kind_in(kinds) is not none {
+        stack_after(@terms, done, kinds) is some(expected) and have_kinds(stack, expected)
+      }
+    }
+
+    prove every kinds: Kinds {
+      if @kind_in(kinds) is not none { stack_after(@terms, done + 1, kinds) is not none }
+    } by {
+      earlier_terms_fit(@terms, done + 1, @terms.size, kinds)
+    }
+
     value: Value = match term {
       :constant(constant) => constant
-      :load(name) => value_of(name)
+      :load(name) => value_of(name) else fail Stuck {}
       :add => :number(pop_number(edit stack).add(pop_number(edit stack)))
       :subtract => :number(pop_number(edit stack).neg().add(pop_number(edit stack)))
       :multiply => :number(pop_number(edit stack).mul(pop_number(edit stack)))
       :negate => :number(pop_number(edit stack).neg())
       :divide_by(divisor) => :number(divide(pop_number(edit stack), divisor))
-      :join(count) => :text(stack.split_off(stack.size - count).map(v => v.plain_text()).join(""))
+      :join(count) => :text(pop_joined(edit stack, count))
     }
 
     stack.push(value)
   }
 
-  pop(edit stack)
+  stack.pop() else fail Stuck {}
 }
 
 // Rounds toward zero.
 fn divide(dividend: big.Integer, divisor: Divisor) -> big.Integer {
-  division = dividend.div_rem_truncated(divisor) else panic("a Divisor isn't zero")
+  division = dividend.div_rem_truncated(divisor) else fail Stuck {}
   division.quotient
 }
 
-fn pop<T>(edit stack: List<T>) -> T { stack.pop() else panic("an operator follows its operands") }
+fn pop(edit stack: List<Kind>) -> Kind {
+  stack.pop() else panic("an operator follows its operands")
+}
 
 fn pop_number(edit stack: List<Value>) -> big.Integer {
-  :number(number) = pop(edit stack) else panic("kinds are checked before a job runs")
+  some(:number(number)) = stack.pop() else fail Stuck {}
   number
+}
+
+fn pop_joined(edit stack: List<Value>, count: Size) -> Text {
+  if count > stack.size { fail Stuck {} }
+  stack.split_off(stack.size - count).map(value => value.plain_text()).join("")
 }

@@ -4,7 +4,7 @@
 // are in the same order in every lock's queue, and no deadlock can force one to start again.
 // Nothing here is saved: after a kill, a new Scheduler starts each job at its first piece that
 // hadn't ended.
-import ./expressions { Expression }
+import ./expressions { Expression, Name, Stuck }
 import ./jobs { Mode, Step, footprint }
 import ./ledger { Changes, Ending, Ledger, PieceEnd, Progress }
 import ./locks { Lock }
@@ -108,11 +108,12 @@ type View {
 
 // Returns true if the job gives up.
 fn View.run(self, step: Step, edit changes: Changes) -> Bool {
-  claim if result { step.may_give_up() and identical(changes, old changes) }
+  claim if succeeds and result { step.may_give_up() and identical(changes, old changes) }
 
   match step.action {
     :give_up_if(left, comparison, right) => {
-      return comparison.holds(@evaluate(left, changes).compare(@evaluate(right, changes)))
+      order = @evaluate(left, changes).compare(@evaluate(right, changes)) else fail Stuck {}
+      return comparison.holds(order)
     }
     :set_variable(variable, value) => changes.variables[variable] = @evaluate(value, changes)
     :set_record(record, value) => {
@@ -125,13 +126,24 @@ fn View.run(self, step: Step, edit changes: Changes) -> Bool {
 }
 
 fn View.evaluate(self, expression: Expression, changes: Changes) -> Value {
-  expression.evaluate(name => match name {
-    :variable(variable) => changes.variables.get(variable) else @progress.variables[variable]
-    :record(record) => {
-      @check_lock(record, :read)
-      changes.records.get(record) else @records[record]
-    }
-  })
+  for term in expression.terms {
+    if term is :load(:record(record)) { @check_lock(record, :read) }
+  }
+
+  expression.evaluate(name => look_up(name, changes, @progress.variables, @records))
+}
+
+// A piece sees its own changes first.
+fn look_up(
+  name: Name,
+  changes: Changes,
+  variables: Map<Text, Value>,
+  records: Map<Text, Value>,
+) -> Value? {
+  match name {
+    :variable(variable) => changes.variables.get(variable) else variables.get(variable)
+    :record(record) => changes.records.get(record) else records.get(record)
+  }
 }
 
 fn View.check_lock(self, record: Str, mode: Mode) {

@@ -58,7 +58,7 @@ pub fn Store.begin(edit self, id: BatchId, take jobs: List<ChoppedJob>) {
 }
 
 pub fn Store.take_turn(edit self, edit scheduler: Scheduler) -> Turn {
-  turn = scheduler.take_turn(edit @ledger)
+  turn = scheduler.take_turn(edit @ledger) catch _ { panic("an admitted step never gets stuck") }
   if turn.event is :ran(_, some(end)) { @unsaved.add(end) }
   turn
 }

@@ -23,10 +23,12 @@ pub fn Value.plain_text(self) -> Text {
 }
 
 // Returns a negative number, 0 or a positive one. Texts are ordered by their bytes.
-pub fn Value.compare(self, other: Value) -> Int {
+pub fn Value.compare(self, other: Value) -> Int? {
+  claim (result is none) == (@kind() != other.kind())
+
   match (self, other) {
     (:number(a), :number(b)) => a.compare(b)
     (:text(a), :text(b)) => if a < b { -1 } else if a == b { 0 } else { 1 }
-    else => panic("a comparison's kinds are checked before its job runs")
+    else => none
   }
 }
