@@ -1,7 +1,10 @@
 // Checks that no step of a batch can fail, in whatever order its jobs run. Otherwise a job could
 // be stuck after its first piece had committed, unable either to finish or to give up.
-import ./expressions { Expression, KindError, Name }
-import ./jobs { Action, Job }
+part proofs/scopes
+
+import ./expressions { Expression, KindError, Kinds, Name }
+import ./jobs { Action, Job, Step }
+import ./typing { Typing, is_typed, scope_after, scope_at }
 import ./values { Kind, Value }
 
 pub data Inadmissible { line: Int, problem: Problem }
@@ -26,24 +29,76 @@ pub fn Problem.message(self) -> Text {
 type Scope { stored: read Map<Text, Value>, own: Map<Name, Kind> = Map() }
 
 pub fn admit(jobs: [Job], stored: Map<Text, Value>) {
-  var new_kinds = Map<Text, Kind>()
-  for job in jobs {
-    var scope = Scope { stored }
-    for step in job.steps {
-      scope.check(step.action, edit new_kinds) catch e {
-        problem: Problem = match e {
-          KindError(error) => :bad_expression(error)
-          Problem(problem) => problem
-        }
-
-        fail Inadmissible { line: step.line, problem }
-      }
+  claim if succeeds {
+    any typing: Typing {
+      typing.starts_from(stored) and every job in jobs { typing.admits(job.steps, job.steps.size) }
     }
+  }
+
+  var new_kinds = Map<Text, Kind>()
+  for done, job in jobs {
+    invariant every earlier in 0..done {
+      typing_of(stored, new_kinds).admits(jobs[earlier].steps, jobs[earlier].steps.size)
+    }
+
+    spec was = typing_of(stored, new_kinds)
+    admit_steps(job.steps, stored, edit new_kinds)
+    prove every earlier in 0..done {
+      typing_of(stored, new_kinds).admits(jobs[earlier].steps, jobs[earlier].steps.size)
+    } by {
+      stays_admitted(
+        was,
+        typing_of(stored, new_kinds),
+        jobs[earlier].steps,
+        jobs[earlier].steps.size,
+      )
+    }
+  }
+
+  prove typing_of(stored, new_kinds).starts_from(stored)
+}
+
+fn admit_steps(steps: [Step], stored: Map<Text, Value>, edit new_kinds: Map<Text, Kind>) {
+  claim if succeeds { typing_of(stored, new_kinds).admits(steps, steps.size) }
+  claim if succeeds {
+    extends(typing_of(stored, old new_kinds), typing_of(stored, new_kinds))
+  }
+
+  var scope = Scope { stored }
+  for done, step in steps {
+    invariant identical(scope.stored, stored)
+      and scope.matches(scope_at(steps, done, record_kinds(stored)))
+    invariant typing_of(stored, new_kinds).admits(steps, done)
+    invariant extends(typing_of(stored, old new_kinds), typing_of(stored, new_kinds))
+
+    spec was = typing_of(stored, new_kinds)
+    scope.check(step.action, edit new_kinds) catch e {
+      problem: Problem = match e {
+        KindError(error) => :bad_expression(error)
+        Problem(problem) => problem
+      }
+
+      fail Inadmissible { line: step.line, problem }
+    }
+
+    proof stays_admitted(was, typing_of(stored, new_kinds), steps, done)
   }
 }
 
 // `new_kinds` has the records that the batch creates, on whose kinds its jobs have to agree.
 fn Scope.check(edit self, action: Action, edit new_kinds: Map<Text, Kind>) {
+  claim identical(@stored, old @stored)
+  claim if succeeds {
+    extends(typing_of(@stored, old new_kinds), typing_of(@stored, new_kinds))
+  }
+
+  claim every kinds: Kinds {
+    if succeeds and (old self).matches(kinds) {
+      is_typed(action, kinds, typing_of(@stored, new_kinds).settled)
+        and @matches(scope_after(action, kinds))
+    }
+  }
+
   match action {
     :set_variable(variable, value) => @own[:variable(variable)] = @kind_of(value)
     :give_up_if(left, _, right) => {
@@ -59,6 +114,10 @@ fn Scope.check(edit self, action: Action, edit new_kinds: Map<Text, Kind>) {
 }
 
 fn Scope.kind_of(self, expression: Expression) -> Kind {
+  claim every kinds: Kinds {
+    if succeeds and @matches(kinds) { expression.kind_in(kinds) == result }
+  }
+
   expression.kind(name => {
     if @own.get(name) is some(kind) { return kind }
     if name is :record(record) { @stored.get(record)?.kind() } else { none }
