@@ -1,5 +1,5 @@
 // Decides where each job may be cut, and cuts it there.
-part proofs/rings
+part proofs/pieces, proofs/rings
 
 import bytes { Bytes }
 import ./conflict_graph {
@@ -22,6 +22,13 @@ pub type ChoppedJob { pub readonly name: Text, pub readonly pieces: List<List<St
 
 // The format identifies fields by a short hash, which is the same for `name` and `pieces`.
 pub ChoppedJob is Bytes { name as "job_name" }
+
+pub spec fn ChoppedJob.steps(self) -> [Step] { @pieces.flat_map(piece => piece) }
+
+// How many steps come before this piece.
+pub spec fn ChoppedJob.start_of(self, piece: Int) -> Int {
+  step_count(@pieces[..piece.clamp(0, @pieces.size)])
+}
 
 // No cut falls between the steps at these two positions.
 pub spec fn ChoppedJob.keeps_together(self, a: Int, b: Int) -> Bool {

@@ -148,8 +148,9 @@ pub fn Ledger.end_piece(edit self, end: PieceEnd) {
 }
 
 pub spec fn has_advanced(was: Progress, now: Progress, ending: Ending) -> Bool {
-  now.job == was.job and match ending {
-    :gave_up(line) => now.gave_up_at == line and now.pieces_done == 0
+  identical(now.job, was.job) and match ending {
+    :gave_up(line) =>
+      now.gave_up_at == line and now.pieces_done == 0 and identical(now.variables, was.variables)
     :committed(changes) => now.gave_up_at is none
       and now.pieces_done == was.pieces_done + 1
       and is_overlay(now.variables, changes.variables, was.variables)

@@ -1,12 +1,13 @@
 // Takes a batch into a store, and drives it to its end.
 import cli
 import ./admission { admit }
-import ./chopping { chop_all }
+import ./chopping { chop_all, keeps_detours }
 import ./jobs { Job }
 import ./ledger { BatchId }
 import ./reports { describe_turn }
-import ./scheduler { Scheduler }
+import ./scheduler { Scheduler, can_go_on }
 import ./store { Store }
+import ./typing { Typing }
 
 pub type Refusal = name_reused(Text) | other_batch_open(Text)
 
@@ -22,6 +23,23 @@ pub type Standing = open | finished
 // Begins the batch, unless the store already has it. So the same command can always be repeated by
 // someone who doesn't know how far it got.
 pub fn submit(edit store: Store, id: BatchId, jobs: [Job]) -> Standing {
+  spec is_new = old store.ledger.open is none and not (old store.ledger.finished).has(id.name)
+
+  // A batch that the store has already is only recognized by its whole id, and isn't begun again.
+  claim if succeeds and result is :finished { store.ledger.finished.get(id.name)?.id == id }
+  claim if succeeds and result is :open { store.ledger.open?.id == id }
+  claim if not is_new { identical(store.ledger, old store.ledger) }
+
+  // A new batch is begun with the jobs' own steps, cut safely, and none of them can get stuck.
+  claim if succeeds and is_new {
+    begun = store.ledger.open_jobs().map(progress => progress.job)
+    keeps_detours(jobs, begun) and every number, job in jobs { begun[number].steps() == job.steps }
+  }
+
+  claim if succeeds and is_new {
+    any typing: Typing { can_go_on(store.ledger, typing) }
+  }
+
   if store.ledger.finished.get(id.name) is some(summary) {
     if summary.id != id { fail Refusal.name_reused(id.name) }
     return :finished
@@ -58,8 +76,19 @@ pub fn drive<E>(edit store: Store, options: RunOptions, print: fn(Str) fails E) 
   claim before Store.take_turn(running, _) { running.unsaved_count() < options.sync_every }
   claim if succeeds { store.unsaved_count() == 0 }
 
+  // No step of a batch that was admitted gets stuck.
+  claim every typing: Typing {
+    if can_go_on(old store.ledger, typing) { Scheduler.take_turn never failed }
+  }
+
   var scheduler = Scheduler(store.ledger), ended = 0, trace = ""
   while not scheduler.is_done() and ended != options.stop_after {
+    invariant every typing: Typing {
+      if can_go_on(old store.ledger, typing) {
+        scheduler.is_typed(store.ledger, typing) and Scheduler.take_turn never failed
+      }
+    }
+
     turn = store.take_turn(edit scheduler)
     if turn.event is :ran(_, some(_)) { ended += 1 }
     if options.trace {

@@ -4,10 +4,14 @@
 // are in the same order in every lock's queue, and no deadlock can force one to start again.
 // Nothing here is saved: after a kill, a new Scheduler starts each job at its first piece that
 // hadn't ended.
-import ./expressions { Expression, Name, Stuck }
+part proofs/turns
+
+import ./chopping { piece_is_in_place }
+import ./expressions { Expression, Kinds, Name, Stuck }
 import ./jobs { Mode, Step, footprint }
-import ./ledger { Changes, Ending, Ledger, PieceEnd, Progress }
+import ./ledger { Changes, Ending, Ledger, PieceEnd, Progress, has_advanced, is_overlay }
 import ./locks { Lock }
+import ./typing { Typing, is_typed, scope_after, scope_at }
 import ./values { Value }
 
 // A piece that has asked for its locks.
@@ -29,7 +33,50 @@ pub data Turn { job: Size, piece: Size, event: Event }
 
 pub type Event = asked_for_locks(waits_for: List<Text>) | ran(line: Int, end: PieceEnd?)
 
+// Each name in the scope has a value of its kind.
+spec fn provides(
+  scope: Kinds,
+  changes: Changes,
+  variables: Map<Text, Value>,
+  records: Map<Text, Value>,
+) -> Bool {
+  every name, kind in scope.of { look_up(name, changes, variables, records)?.kind() == kind }
+}
+
+// The names that a job can count on, once it's this many steps into its next piece.
+spec fn scope_of(progress: Progress, steps_done: Int, typing: Typing) -> Kinds {
+  scope_at(
+    progress.job.steps(),
+    progress.job.start_of(progress.pieces_done) + steps_done,
+    typing.stored,
+  )
+}
+
+// Every job's steps are typed, and the ledger has all that its next piece counts on.
+pub spec fn can_go_on(ledger: Ledger, typing: Typing) -> Bool {
+  typing.allows(ledger.records) and every progress in ledger.open_jobs() {
+    typing.admits(progress.job.steps(), progress.job.steps().size)
+      and provides(scope_of(progress, 0, typing), Changes {}, progress.variables, ledger.records)
+  }
+}
+
+// So do the pieces that are under way. It doesn't matter which jobs are ready, or in what order.
+pub spec fn Scheduler.is_typed(self, ledger: Ledger, typing: Typing) -> Bool {
+  can_go_on(ledger, typing) and every job, attempt in @attempts {
+    ledger.open_jobs().get(job) is some(progress) and attempt.fits(progress, ledger.records, typing)
+  }
+}
+
+spec fn Attempt.fits(self, progress: Progress, records: Map<Text, Value>, typing: Typing) -> Bool {
+  typing.allows(@changes.records)
+    and provides(scope_of(progress, @steps_done, typing), @changes, progress.variables, records)
+}
+
 pub fn Scheduler.new(ledger: Ledger) -> Scheduler {
+  claim every typing: Typing {
+    if can_go_on(ledger, typing) { result.is_typed(ledger, typing) }
+  }
+
   var scheduler = Scheduler {}
   for job, progress in ledger.open_jobs() {
     if not progress.is_over() { scheduler.ready.push_back(job) }
@@ -42,6 +89,11 @@ pub fn Scheduler.is_done(self) -> Bool { @ready.is_empty() and @attempts.is_empt
 
 // If a piece ends in this turn, the ledger has its effects when this returns.
 pub fn Scheduler.take_turn(edit self, edit ledger: Ledger) -> Turn {
+  // No step of an admitted batch gets stuck, whichever job's turn it is, now or after a kill.
+  claim every typing: Typing {
+    if (old self).is_typed(old ledger, typing) { succeeds and @is_typed(ledger, typing) }
+  }
+
   job = @ready.pop_front() else panic("the piece that asked first never waits")
   piece = ledger.open_jobs()[job].pieces_done
   event = if @attempts.has(job) {
@@ -54,6 +106,13 @@ pub fn Scheduler.take_turn(edit self, edit ledger: Ledger) -> Turn {
 }
 
 fn Scheduler.ask_for_locks(edit self, job: Size, steps: [Step]) -> Event {
+  claim @attempts.get(job) is some(attempt)
+    and attempt.steps_done == 0
+    and identical(attempt.changes, Changes {})
+  claim every other, attempt in @attempts {
+    other == job or identical((old @attempts).get(other), some(attempt))
+  }
+
   needs = footprint(steps)
   var waits_for = List<Text>()
   for record, mode in needs {
@@ -66,14 +125,40 @@ fn Scheduler.ask_for_locks(edit self, job: Size, steps: [Step]) -> Event {
 }
 
 fn Scheduler.run_next_step(edit self, job: Size, piece: Size, edit ledger: Ledger) -> Event {
+  proved require ledger.open_jobs().get(job)?.pieces_done == piece
+  claim every typing: Typing {
+    if (old self).is_typed(old ledger, typing) { succeeds and @is_typed(ledger, typing) }
+  }
+
   edit attempt = @attempts[job]
   progress = ledger.open_jobs()[job]
   steps = progress.job.pieces[piece]
   step = steps[attempt.steps_done]
   line = step.line
   view = View { job, progress, records: ledger.records, locks: @locks }
+  prove every typing: Typing {
+    if (old self).is_typed(old ledger, typing) {
+      is_typed(step.action, scope_of(progress, attempt.steps_done, typing), typing.settled)
+        and identical(
+          scope_of(progress, attempt.steps_done + 1, typing),
+          scope_after(step.action, scope_of(progress, attempt.steps_done, typing)),
+        )
+    }
+  } by {
+    next_step_is_typed(progress, attempt.steps_done, typing)
+  }
+
   gives_up = view.run(step, edit attempt.changes)
   attempt.steps_done += 1
+  prove every typing: Typing {
+    if (old self).is_typed(old ledger, typing) { attempt.fits(progress, ledger.records, typing) }
+  }
+
+  prove every typing: Typing {
+    if (old self).is_typed(old ledger, typing) { @is_typed(ledger, typing) }
+  }
+
+  spec finished = attempt
   if not gives_up and attempt.steps_done < steps.size {
     @ready.push_back(job)
     return :ran(line, none)
@@ -83,13 +168,30 @@ fn Scheduler.run_next_step(edit self, job: Size, piece: Size, edit ledger: Ledge
   ending: Ending = if gives_up { :gave_up(line) } else { :committed(changes) }
   end = PieceEnd { job, piece, ending }
   ledger.end_piece(end) catch _ { panic("a job only attempts its next piece") }
-  for record, _ in needs { @release(job, record) }
+  prove every typing: Typing {
+    if (old self).is_typed(old ledger, typing) { @is_typed(ledger, typing) }
+  } by {
+    ending_keeps_types(self, old ledger, ledger, end, finished, typing)
+  }
+
+  for record, _ in needs {
+    invariant every typing: Typing {
+      if (old self).is_typed(old ledger, typing) { @is_typed(ledger, typing) }
+    }
+
+    @release(job, record)
+  }
+
   if not ledger.open_jobs()[job].is_over() { @ready.push_back(job) }
   :ran(line, end)
 }
 
 fn Scheduler.release(edit self, job: Size, record: Str) {
+  claim has_same_work(old @attempts, @attempts)
+
   for granted in @locks[record].release(job) {
+    invariant has_same_work(old @attempts, @attempts)
+
     edit attempt = @attempts[granted]
     attempt.locks_missing -= 1
     if attempt.locks_missing == 0 { @ready.push_back(granted) }
@@ -109,6 +211,15 @@ type View {
 // Returns true if the job gives up.
 fn View.run(self, step: Step, edit changes: Changes) -> Bool {
   claim if succeeds and result { step.may_give_up() and identical(changes, old changes) }
+  claim every typing: Typing, scope: Kinds {
+    if is_typed(step.action, scope, typing.settled)
+        and typing.allows((old changes).records)
+        and provides(scope, old changes, @progress.variables, @records) {
+      succeeds
+        and typing.allows(changes.records)
+        and provides(scope_after(step.action, scope), changes, @progress.variables, @records)
+    }
+  }
 
   match step.action {
     :give_up_if(left, comparison, right) => {
@@ -126,6 +237,13 @@ fn View.run(self, step: Step, edit changes: Changes) -> Bool {
 }
 
 fn View.evaluate(self, expression: Expression, changes: Changes) -> Value {
+  claim every scope: Kinds {
+    if provides(scope, changes, @progress.variables, @records)
+        and expression.kind_in(scope) is some(kind) {
+      succeeds and result.kind() == kind
+    }
+  }
+
   for term in expression.terms {
     if term is :load(:record(record)) { @check_lock(record, :read) }
   }

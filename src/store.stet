@@ -6,6 +6,7 @@ import server/wal { BlockingLog }
 import ./chopping { ChoppedJob }
 import ./ledger { BatchId, Ledger, PieceEnd }
 import ./scheduler { Scheduler, Turn }
+import ./typing { Typing }
 import ./unsaved { Unsaved }
 
 const log_name = "log"
@@ -58,6 +59,12 @@ pub fn Store.begin(edit self, id: BatchId, take jobs: List<ChoppedJob>) {
 }
 
 pub fn Store.take_turn(edit self, edit scheduler: Scheduler) -> Turn {
+  claim every typing: Typing {
+    if (old scheduler).is_typed(old @ledger, typing) {
+      Scheduler.take_turn never failed and scheduler.is_typed(@ledger, typing)
+    }
+  }
+
   turn = scheduler.take_turn(edit @ledger) catch _ { panic("an admitted step never gets stuck") }
   if turn.event is :ran(_, some(end)) { @unsaved.add(end) }
   turn
