@@ -1,6 +1,6 @@
 // These tests kill the real main, cut its power, fail its disk and run it twice at once.
 import tasks
-import server/scenarios { CommandResult, check_concurrent, power_loss, run_command }
+import server/scenarios { CommandResult, check_concurrent, power_loss, run_command, write_file }
 import ./main
 
 const opening = """
@@ -92,6 +92,17 @@ test "a power cut loses only the latest group of pieces, with or without a trace
     )
     committed = (group * groups_saved).with_noun("piece", "pieces")
     expect run_command("status db").stdout.contains(" left, {committed} committed\n")
+  })
+}
+
+test "pieces are synced every thousand by default" with scenarios {
+  with_opened_store(() => {
+    write_file("long", "batch long\njob j\n" + "set count = count + 1\n".repeat(2500))
+    _ = simulate(
+      replay: "crash(Disk.sync, 4), power_loss(crash, 1)",
+      () => run_command("run db long"),
+    )
+    expect run_command("show db count --partial") == CommandResult { stdout: "1000\n" }
   })
 }
 

@@ -95,6 +95,9 @@ fn print_plan(source: Str, options: Plan) {
 }
 
 fn run(folder: Path, source: Str, options: RunOptions) {
+  // A batch is known by the hash of its whole file.
+  claim before submit(_, id, _) { id.digest == sha256.sha256(source) }
+
   batch = parse_batch(source)
   id = BatchId { name: batch.name, digest: sha256.sha256(source) }
   var store = Store.open(folder)

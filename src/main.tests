@@ -137,12 +137,13 @@ test "a batch isn't run twice, and its name can't be used again" with scenarios 
 }
 
 test "a file that differs by one byte, or only in its order, isn't the same batch" with scenarios {
-  original = "# a\nbatch b\njob j\nset x = 12\nset y = 3"
+  original = "# a" + " ".repeat(10_000) + "\nbatch b\njob j\nset x = 12\nset y = 3"
   edited = each(
     original.replace("# a", "# b"),
     original.replace("12", "13"),
     original.replace("12", "21"),
     original.replace("3", "4"),
+    original + "\n",
   )
   (options, exit_code) = each(("", 0), ("--stop-after 1", 4))
   with_tool(() => {
@@ -232,6 +233,22 @@ test "in the middle of a batch, no record is shown or denied without --partial" 
     expect run_command("show db {each("savings.ann", "name.ann", "report")}")
       == refusal("batch 2027-01-07 is unfinished, and --partial would show jobs half done")
     expect run_command("show db savings.ann --partial") == printed("5000")
+  })
+}
+
+test "`status` leaves out the jobs that are done or gave up" with scenarios {
+  status = """
+    batch b is unfinished: 1 job done, 1 gave up, 1 left, 2 pieces committed
+      job quit gave up at line 5
+      job long has committed 1 of 2 pieces
+    """
+  with_tool(() => {
+    write_file(
+      "jobs",
+      "batch b\njob short\nset a = 1\njob quit\ngive up if 1 == 1\njob long\nset b = 1\nset c = 1",
+    )
+    expect run_command("run db jobs --stop-after 3").exit_code == 4
+    expect run_command("status db") == printed(status)
   })
 }
 

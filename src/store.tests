@@ -51,6 +51,13 @@ test "a log that repeats a piece is refused" {
   expect read_ledger("db") fails error.Error { cause: :damaged, .. }
 }
 
+test "an entry that can't be read is refused, and not skipped" {
+  var store = Store.open("db")
+  store.log.append("not an entry")
+  store.run("batch b\njob j\nset a = 1")
+  expect read_ledger("db") fails error.Error { cause: :damaged, .. }
+}
+
 test "however the pieces are grouped, each save reads back as the ledger" (seed: u32, group: u8) {
   sketch = Sketch.from_seed(seed, max_jobs: 4, max_steps: 6)
   var store = Store.open("db")

@@ -28,6 +28,10 @@ expect_exit 0 "$PROGRAM" resume db
 expect_exit 0 "$PROGRAM" show db
 printf 'a = 1\nb = 2\n' | diff - out
 
+# Output that was lost is no success.
+expect_exit 3 sh -c '"$PROGRAM" show db > /dev/full'
+expect_text err 'the output is incomplete'
+
 expect_exit 3 "$PROGRAM" resume missing
 [ ! -e missing ]
 
