@@ -47,9 +47,10 @@ pub spec fn keeps_detours(jobs: [Job], chopped: [ChoppedJob]) -> Bool {
 }
 
 // `times` says when each step of each job takes effect, and a piece's steps all do at once.
-pub spec fn runs_pieces_whole(chopped: [ChoppedJob], times: [List<Int>]) -> Bool {
-  every a: Place, b: Place {
-    if 0 <= a.job < chopped.size
+pub spec fn runs_pieces_whole(jobs: [Job], chopped: [ChoppedJob], times: [List<Int>]) -> Bool {
+  chopped.size == jobs.size and every a: Place, b: Place {
+    if is_place(jobs, a)
+        and is_place(jobs, b)
         and a.job == b.job
         and chopped[a.job].keeps_together(a.step, b.step) {
       time_of(times, a) == time_of(times, b)
@@ -69,14 +70,14 @@ pub fn chop_all(jobs: [Job]) -> List<ChoppedJob> {
   // So in whatever order the pieces take effect, the jobs can't each have to go before the next in
   // a ring. Such a ring is what would leave them no one-at-a-time order.
   claim every times: List<List<Int>>, ring: List<Precedence> {
-    if runs_pieces_whole(result, times) { not is_ring(jobs, times, ring) }
+    if runs_pieces_whole(jobs, result, times) { not is_ring(jobs, times, ring) }
   }
 
   groups = cycle_groups(Conflicts(jobs))
   chopped = List.filled_by(jobs.size, number => chop(jobs[number], groups[number]))
   prove keeps_detours(jobs, chopped)
   prove every times: List<List<Int>>, ring: List<Precedence> {
-    if runs_pieces_whole(chopped, times) { not is_ring(jobs, times, ring) }
+    if runs_pieces_whole(jobs, chopped, times) { not is_ring(jobs, times, ring) }
   } by {
     has_no_ring(jobs, chopped, times, ring)
   }

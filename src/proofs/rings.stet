@@ -62,7 +62,7 @@ proof fn detour_takes_no_time(
   route: Route,
 ) {
   require keeps_detours(jobs, chopped),
-    runs_pieces_whole(chopped, times),
+    runs_pieces_whole(jobs, chopped, times),
     is_detour(jobs, route.places)
   claim time_of(times, route.places[0]) == time_of(times, route.places[route.places.size - 1])
 }
@@ -75,7 +75,7 @@ proof fn leaves_as_it_enters(
   ring: [Precedence],
   at: Int,
 ) {
-  require keeps_detours(jobs, chopped), runs_pieces_whole(chopped, times)
+  require keeps_detours(jobs, chopped), runs_pieces_whole(jobs, chopped, times)
   require is_ring(jobs, times, ring), 0 <= at < ring.size
   claim time_of(times, ring[at].earlier)
     == time_of(times, ring[if at > 0 { at - 1 } else { ring.size - 1 }].later)
@@ -95,7 +95,7 @@ proof fn time_rises(
   ring: [Precedence],
   at: Int,
 ) {
-  require keeps_detours(jobs, chopped), runs_pieces_whole(chopped, times)
+  require keeps_detours(jobs, chopped), runs_pieces_whole(jobs, chopped, times)
   require is_ring(jobs, times, ring), 0 <= at < ring.size
   decreases at
   claim time_of(times, ring[0].earlier) < time_of(times, ring[at].later)
@@ -107,7 +107,7 @@ proof fn time_rises(
 }
 
 proof fn has_no_ring(jobs: [Job], chopped: [ChoppedJob], times: [List<Int>], ring: [Precedence]) {
-  require keeps_detours(jobs, chopped), runs_pieces_whole(chopped, times)
+  require keeps_detours(jobs, chopped), runs_pieces_whole(jobs, chopped, times)
   claim not is_ring(jobs, times, ring)
 
   if is_ring(jobs, times, ring) {
