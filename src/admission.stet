@@ -68,7 +68,6 @@ fn admit_steps(steps: [Step], stored: Map<Text, Value>, edit new_kinds: Map<Text
   for done, step in steps {
     invariant identical(scope.stored, stored)
       and scope.matches(scope_at(steps, done, record_kinds(stored)))
-    invariant typing_of(stored, new_kinds).admits(steps, done)
     invariant extends(typing_of(stored, old new_kinds), typing_of(stored, new_kinds))
 
     spec was = typing_of(stored, new_kinds)

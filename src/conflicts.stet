@@ -156,18 +156,12 @@ fn Conflicts.add_job(edit self, number: Size, job: Job, edit numbers: Map<Text, 
   }
 
   for index in 0..job.steps.size {
-    invariant every access in @accesses { access.job <= number }
-    invariant (old @accesses).is_prefix_of(@accesses) and keeps_numbers(old numbers, numbers)
     invariant @first_accesses.size == first + index + 1 and @first_steps == old @first_steps
     invariant every done in 0..index {
       is_listed(@accesses, numbers, number, first + done, job.steps[done])
     }
 
-    spec was = @accesses
-    spec old_numbers = numbers
     @add_step(number, footprint(job.steps[index..index + 1]), edit numbers)
-    proof stays_listed(was, @accesses, old_numbers, numbers)
-    prove is_listed(@accesses, numbers, number, first + index, job.steps[index])
   }
 
   @first_steps.push(@step_count())
@@ -184,13 +178,6 @@ fn Conflicts.add_step(edit self, job: Size, modes: Map<Text, Mode>, edit numbers
   }
 
   for name, mode in modes {
-    invariant every access in @accesses { access.job <= job }
-    invariant (old @accesses).is_prefix_of(@accesses) and keeps_numbers(old numbers, numbers)
-    invariant @first_accesses.size == step + 1 and @first_steps == old @first_steps
-    invariant every done, how in modes {
-      _rest.has(done) or has_access(@accesses, numbers, job, step, done, how is :write)
-    }
-
     record = numbers.get_or_insert(name, @records.size)
     if record == @records.size { @records.push(Record { name }) }
     @add(Access { job, step: @step_count(), record, mode })

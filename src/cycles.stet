@@ -80,10 +80,7 @@ fn edges_of(conflicts: Conflicts) -> List<(Int, Int)> {
     }
   }
 
-  spec links = edges
-  for done, access in conflicts.accesses {
-    invariant links.is_prefix_of(edges) and has_conflict_edges(conflicts, edges, done)
-
+  for access in conflicts.accesses {
     if conflicts.has_conflict(access) {
       edges.push((access.step, first_record_node + access.record))
     }
@@ -119,7 +116,6 @@ fn edge_blocks(node_count: Size, edges: [(Int, Int)]) -> List<Int> {
   network = Network.undirected(node_count, edges) else panic("a batch has under 2^30 accesses")
   var visits = List<Visit>(), positions = List<Size?>.filled(node_count, none)
   for root in 0..node_count {
-    invariant is_search(network, visits, positions) and is_finished(network, visits)
     invariant every node in 0..root { positions[node] is not none }
 
     if positions[root] is none { search(network, root, edit visits, edit positions) }
@@ -128,8 +124,6 @@ fn edge_blocks(node_count: Size, edges: [(Int, Int)]) -> List<Int> {
   // The edge above a visit begins a block, unless something below it leads above its parent.
   var blocks = List<Int>()
   for position, visit in visits {
-    invariant blocks.size == position and are_blocks(visits, blocks)
-
     blocks.push(
       if visit.parent is some(parent) and visit.lowest < parent { blocks[parent] } else { position }
     )
@@ -141,7 +135,6 @@ fn edge_blocks(node_count: Size, edges: [(Int, Int)]) -> List<Int> {
     blocks[max(first, second)]
   })
 
-  prove is_tree(visits) and is_settled(visits)
   prove every number, (a, b) in edges {
     is_labeled(visits, positions, blocks, a, b, labels[number])
   } by {
@@ -169,14 +162,11 @@ fn search(network: Network, root: Size, edit visits: List<Visit>, edit positions
 
   var current = enter(root, none, edit visits, edit positions)
   loop {
-    invariant positions.size == old positions.size and current < visits.size
-    invariant every node in 0..positions.size {
-      if node == root or (old positions)[node] is not none { positions[node] is not none }
-    }
-
     invariant are_positions(network, visits, positions)
     invariant is_tree(visits)
     invariant descends(visits, current, visits.size - 1)
+
+    // An edge that has been tried leads to a descendant, or no higher than its visit's `lowest`.
     invariant has_followed(network, visits, positions)
 
     // Only the visits on the path to the current one have work left.

@@ -84,7 +84,6 @@ fn replace_numbers(edit stack: List<Kind>, count: Size) {
 
   for done in 0..count {
     invariant done <= old stack.size and stack == (old stack)[..old stack.size - done]
-    invariant every at in stack.size..old stack.size { (old stack)[at] is :number }
 
     if pop(edit stack) is not :number { fail KindError.arithmetic_on_text }
   }

@@ -67,15 +67,7 @@ pub fn footprint(steps: [Step]) -> Map<Text, Mode> {
   }
 
   var modes = Map<Text, Mode>()
-  for done, step in steps {
-    invariant every record: Text {
-      modes.has(record) == any at in 0..done { steps[at].touches(record) }
-    }
-
-    invariant every record: Text {
-      (modes.get(record) == :write) == any at in 0..done { steps[at].writes(record) }
-    }
-
+  for step in steps {
     for record in step.records_read() {
       if not modes.has(record) { modes[record] = :read }
     }

@@ -66,8 +66,7 @@ pub fn Lock.release(edit self, job: Size) -> List<Size> {
     not @allows(job, :read) and not @allows(job, :write)
   }
 
-  // The lock goes to the front of the queue, as each job asked for it, and the rest keep their
-  // places.
+  // Jobs from the front of the queue get the lock as they asked for it, and the rest stay in order.
   claim result.size <= queue.size and @waiting.items() == queue[result.size..]
   claim every place, granted in result {
     granted == queue[place].job and @allows(granted, queue[place].mode)

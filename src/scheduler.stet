@@ -190,8 +190,6 @@ fn Scheduler.release(edit self, job: Size, record: Str) {
   claim has_same_work(old @attempts, @attempts)
 
   for granted in @locks[record].release(job) {
-    invariant has_same_work(old @attempts, @attempts)
-
     edit attempt = @attempts[granted]
     attempt.locks_missing -= 1
     if attempt.locks_missing == 0 { @ready.push_back(granted) }

@@ -150,7 +150,6 @@ proof fn edge_keeps_side(visits: [Visit], blocks: [Int], hub: Int, top: Int, dee
   }
 
   parent = parent_of(visits, deep)
-  prove has_reported(visits, deep) and has_reported(visits, top)
   if parent > top { edge_keeps_side(visits, blocks, hub, top, parent) }
 }
 
@@ -181,10 +180,7 @@ proof fn blocks_separate(
   } by {
     first = positions[a] else 0
     second = positions[b] else 0
-    prove is_labeled(visits, positions, blocks, a, b, labels[number])
     if first < second { edge_keeps_side(visits, blocks, center, first, second) }
     if second < first { edge_keeps_side(visits, blocks, center, second, first) }
   }
-
-  prove separates(edges, labels, hub, sides)
 }

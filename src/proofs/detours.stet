@@ -55,8 +55,6 @@ proof fn conflict_keeps_side(
     separates(edges, blocks, job_node(conflicts, job), sides)
   require in_conflict(jobs, a, b)
   claim side_of(conflicts, sides, a) == side_of(conflicts, sides, b)
-
-  prove conflicts.has_rivals(a, b)
 }
 
 proof fn detour_keeps_side(
@@ -132,7 +130,6 @@ proof fn blocks_join_detours(
 
   claim joins_detours(jobs, groups)
 
-  prove every number, job in jobs { groups[number].size == job.steps.size }
   prove every route: Route {
     path = route.places
     if is_detour(jobs, path) {

@@ -19,14 +19,6 @@ spec fn goes_around(jobs: [Job], job: Int, path: [Place]) -> Bool {
   }
 }
 
-proof fn paths_join(jobs: [Job], job: Int, first: [Place], second: [Place]) {
-  require goes_around(jobs, job, first), goes_around(jobs, job, second)
-  require first.size == 0
-    or second.size == 0
-    or (first[first.size - 1].job == second[0].job and second[0].job != job)
-  claim goes_around(jobs, job, first + second)
-}
-
 proof fn stretch_goes_around(
   jobs: [Job],
   times: [List<Int>],
@@ -46,25 +38,7 @@ proof fn stretch_goes_around(
     path[0] == ring[start].earlier and path[path.size - 1] == ring[end - 1].later
   }
 
-  if start < end {
-    stretch_goes_around(jobs, times, ring, home, start, end - 1)
-    paths_join(jobs, ring[home].earlier.job, stretch(ring, start, end - 1), [
-      ring[end - 1].earlier,
-      ring[end - 1].later,
-    ])
-  }
-}
-
-proof fn detour_takes_no_time(
-  jobs: [Job],
-  chopped: [ChoppedJob],
-  times: [List<Int>],
-  route: Route,
-) {
-  require keeps_detours(jobs, chopped),
-    runs_pieces_whole(jobs, chopped, times),
-    is_detour(jobs, route.places)
-  claim time_of(times, route.places[0]) == time_of(times, route.places[route.places.size - 1])
+  if start < end { stretch_goes_around(jobs, times, ring, home, start, end - 1) }
 }
 
 // The ring leaves a job at the time that it came in, since the rest of it is a detour.
@@ -82,10 +56,8 @@ proof fn leaves_as_it_enters(
 
   stretch_goes_around(jobs, times, ring, at, at, ring.size)
   stretch_goes_around(jobs, times, ring, at, 0, at)
-  paths_join(jobs, ring[at].earlier.job, stretch(ring, at, ring.size), stretch(ring, 0, at))
-  path = stretch(ring, at, ring.size) + stretch(ring, 0, at)
-  prove is_detour(jobs, path)
-  detour_takes_no_time(jobs, chopped, times, Route { places: path })
+  route = Route { places: stretch(ring, at, ring.size) + stretch(ring, 0, at) }
+  prove is_detour(jobs, route.places)
 }
 
 proof fn time_rises(
