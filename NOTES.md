@@ -28,8 +28,9 @@
 - A job that gave up isn't tried again. To retry it, put it in a new batch.
 - A batch counts as the same only if its file is, byte for byte. Any other file with that batch's
   name is refused, and `resume` needs no file.
-- Pieces commit one by one, and are synced to disk in groups (`--sync-every`). A kill loses the
-  latest group whole, and those pieces run again. Nothing is printed about a piece before its sync.
+- Pieces commit one by one, and are synced to disk in groups of 1,000, or of `--sync-every`. A
+  kill loses at most the latest group, whole, and those pieces run again. Nothing is printed about
+  a piece before its sync.
 - A second `run` or `resume` on a store that's in use fails at once. `status` and `show` can read
   it meanwhile, though rarely they too say that it's in use.
 - `plan` doesn't look at a store, so it doesn't notice a missing record or a wrong kind.

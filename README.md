@@ -59,29 +59,51 @@ records that a step reads and writes are the ones that it names.
 
 ## What's proved, and what's tested
 
-Proved:
+Proved, with where each proof stops:
 - A job's pieces are its steps, each once and in order. No piece but the first has a step that may
   give up.
-- Given which steps lie on a cycle together, a job is cut at every place that no cycle spans and no
-  give-up follows, and nowhere else. Finding the cycles is only tested.
+- No cycle has both a conflict and a link between two pieces of one job. This covers finding each
+  step's records, the conflicts and the cycles, and `run` begins a batch with just those pieces.
+- So in whatever order whole pieces take effect, conflicts never make each of a ring of jobs go
+  before the next. By the usual theory, the records then equal a one-at-a-time run. That last
+  step, and that the locks make each piece take effect whole, are only tested.
+- A job is cut at every place that no give-up follows and that no cycle which was found spans. That
+  each cycle which was found is real is only tested.
+- No step of an admitted batch meets a missing name, a value of the wrong kind or a zero divisor,
+  in any order of the jobs, or after starting again from the ledger. That the ledger reads back
+  from disk as it was, that every job gets its turn, and that good batches are admitted are only
+  tested. A value can still outgrow memory.
 - The ledger, which is the store's state in memory, accepts a job's next piece and no other, so no
   piece takes effect twice or out of order. A commit sets just what the piece wrote, and giving up
   sets nothing and is only accepted from a first piece.
 - The ledger only finishes a batch when each job has given up or committed all of its pieces. It
-  doesn't begin one while another is open, or under the name of one that has finished.
+  doesn't begin one while another is open, or under the name of one that has finished. `run` only
+  takes a file for a batch that the store has if both the name and the file's SHA-256 match.
 - While one job holds a record's lock for writing, no other holds it at all, and no job loses a
-  lock to another.
+  lock to another. A job that releases a lock no longer holds it, unless it had asked twice, and
+  jobs get it in the order that they asked. That a piece releases all of its locks is only tested.
+- A run takes no further step while `--sync-every` pieces are waiting to be saved, and leaves none
+  waiting when it ends normally. That saving them makes them durable is only tested.
+- `show` prints no record from a ledger with an unfinished batch, unless it's given `--partial`.
+
+The proofs take the claims of Stet's own libraries as given, such as those for graphs and for large
+numbers. They don't say that the program never panics, or that a run ends.
 
 Checked at run time: every read and write of a record is under its lock, and each conflict in an
 explanation is between two jobs on one record, with a writer.
 
 Only tested:
 - The final records equal a one-at-a-time run. Generated batches run in random interleavings with
-  restarts, and are compared with every order of the whole jobs. They never deadlock.
-- The cycles, the cuts and the explanations agree with a plain search of the conflict graph.
+  restarts, and never deadlock. Those of up to 4 jobs are compared with every order of the whole
+  jobs. Those of up to 24, which have texts, new records and several variables, are compared with
+  a model that runs the whole jobs in the order that their conflicts imply.
+- The cycles and the cuts agree with a plain search of the conflict graph, and each line of a plan
+  is true of its batch.
+- A batch is refused just when the model finds a step that could get stuck.
 - Each piece takes effect once, and what was reported stays, through simulated kills, power cuts,
-  disk failures and simultaneous runs, and through real kills in a batch of 100,000 jobs.
-- Reading a batch's file, refusing steps that could fail, evaluating steps, and the output.
+  disk failures and simultaneous runs, including during a checkpoint of the log, and through real
+  kills in a batch of 100,000 jobs.
+- Reading a batch's file, the values that steps work out, and the output.
 
 ## Size
 
@@ -96,3 +118,6 @@ the texts that it uses, so building one report by 100,000 appends takes about 30
 `batch_syntax` reads `jobs`, and `admission` checks them. `conflicts`, `cycles` and `chopping` cut
 them, and `evidence` and `plan` explain that. `scheduler` runs the pieces under `locks` and commits
 them to the `ledger`, which `store` keeps in a write-ahead log. `runner` ties those together.
+
+`conflict_graph` and `typing` define the terms that the claims use, and src/proofs has the lemmas.
+The tests' generated batches and their models are in `sketches` and `stories`.
