@@ -79,3 +79,12 @@ test "a text that grows in each piece is saved once per sync" {
   expect read_ledger("db").records["report"].plain_text().size == 5000
   expect io.list("db").sum(entry => entry.stat.size) < 200_000
 }
+
+test "a report that many jobs extend through a variable isn't saved once per job" {
+  job = "let old = report\nset report = \"\{old}0123456789\"\n"
+  var store = Store.open("db")
+  store.run("batch a\njob j\nset report = \"\"")
+  store.run("batch b\n" + List.filled_by(500, number => "job j{number}\n{job}").join(""))
+  expect read_ledger("db").records["report"].plain_text().size == 5000
+  expect io.list("db").sum(entry => entry.stat.size) < 200_000
+}
