@@ -121,6 +121,21 @@ test "a batch is admitted exactly when no step can get stuck, and then none does
   expect expect_serial_runs(story, edit rng) == not story.can_get_stuck()
 }
 
+test "a piece commits just the variables whose values a later piece reads" (seed: u32) {
+  story = Story.from_seed(seed, max_jobs: 4, max_steps: 12)
+  jobs = chop_all(parse_batch(story.source()).jobs)
+  var ledger = Ledger()
+  _ = run(edit ledger, story.opening_source())
+  for turn in run(edit ledger, story.source()) {
+    if turn.event is :ran(_, some(end)) and end.ending is :committed(changes) {
+      pieces = jobs[end.job].pieces
+      start = pieces[..end.piece].sum(piece => piece.size)
+      expect changes.variables.keys().sorted()
+        == story.handed_on(end.job, start, start + pieces[end.piece].size)
+    }
+  }
+}
+
 test "generated batches have both cuts and cycles, and slips get some of them refused" {
   var verdicts = List<Verdict>(), refused = 0
   for seed in u32(0)..100 {

@@ -140,6 +140,39 @@ fn listing(records: Map<Text, Datum>) -> Text {
   lines.join("")
 }
 
+// The variables that these lines of a job set, and whose values its later lines read. They're
+// sorted.
+pub fn Story.handed_on(self, job: Int, start: Int, end: Int) -> List<Text> {
+  lines = @jobs[job]
+  set = lines[start..end].filter_map(line => if line is :let(name, _) { copy name } else { none })
+  Set.of(set).keys().filter(variable => is_read_before_set(variable, lines[end..])).sorted()
+}
+
+fn is_read_before_set(variable: Str, lines: [Line]) -> Bool {
+  for line in lines {
+    match line {
+      :set(_, formula) | :let(_, formula) => if formula.mentions(variable) { return true }
+      :give_up(left, _, right) => if left.mentions(variable) or right.mentions(variable) {
+        return true
+      }
+    }
+
+    if line is :let(name, _) and name == variable { return false }
+  }
+
+  false
+}
+
+fn Formula.mentions(self, wanted: Str) -> Bool {
+  match self {
+    :digits(_) => false
+    :name(name) => name == wanted
+    :sum(a, b) | :difference(a, b) | :product(a, b) => a.mentions(wanted) or b.mentions(wanted)
+    :quotient(a, _) | :negative(a) => a.mentions(wanted)
+    :template(_, holes) => holes.any(hole => hole == wanted)
+  }
+}
+
 // The records as `show` prints them, and the jobs that gave up, in the file's order.
 pub data Ending { records: Text, gave_up: List<Text> }
 
