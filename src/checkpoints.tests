@@ -1,5 +1,5 @@
 // These tests kill the real main, cut its power and fail its disk while it replaces its log with a
-// checkpoint. That takes 4 MiB of log, so a batch fills a variable with that much.
+// checkpoint. That takes 4 MiB of log, so a batch hands that much on in a variable.
 import server/scenarios {
   CommandResult, check_concurrent, power_loss, read_file_bytes, run_command, write_file,
 }
@@ -23,6 +23,7 @@ fn bulky_batch(digit: Int) -> Text {
       let filler = "{"\{filler}".repeat(64)}"
       let filler = "{"\{filler}".repeat(65)}"
       set digits = digits * 10 + {digit}
+      let reader = filler
     """
 }
 
@@ -48,7 +49,7 @@ fn expect_whole_batches(count: Int) {
     """
   for digit in 1..=count {
     digits.add("{digit}")
-    status.add("batch bulky-{digit} finished: 1 job done, 0 gave up, 4 pieces committed\n")
+    status.add("batch bulky-{digit} finished: 1 job done, 0 gave up, 5 pieces committed\n")
   }
 
   expect run_command("status db") == CommandResult { stdout: status }

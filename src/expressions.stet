@@ -46,6 +46,12 @@ pub fn Expression.records(self) -> List<Text> {
   @terms.filter_map(term => if term is :load(:record(record)) { record } else { none })
 }
 
+pub fn Expression.variables(self) -> List<Text> {
+  claim every variable: Text { result.has(variable) == @loads(:variable(variable)) }
+
+  @terms.filter_map(term => if term is :load(:variable(variable)) { variable } else { none })
+}
+
 // Returns the kind of the expression's value, given the kind of each name that exists.
 pub fn Expression.kind(self, kind_of: fn(Name) -> Kind?) -> Kind {
   claim every kinds: Kinds {
@@ -92,9 +98,9 @@ fn replace_numbers(edit stack: List<Kind>, count: Size) {
 }
 
 pub fn Expression.evaluate(self, value_of: fn(Name) -> Value?) -> Value {
-  // It never gets stuck if it has a kind, whatever values of their kinds the names have.
+  // It never gets stuck if it has a kind, whatever values of their kinds its names have.
   claim every kinds: Kinds {
-    if every name, kind in kinds.of { value_of(name)?.kind() == kind } {
+    if every name, kind in kinds.of { not @loads(name) or value_of(name)?.kind() == kind } {
       if @kind_in(kinds) is some(kind) { succeeds and result.kind() == kind }
     }
   }
@@ -102,7 +108,7 @@ pub fn Expression.evaluate(self, value_of: fn(Name) -> Value?) -> Value {
   var stack = List<Value>()
   for done, term in @terms {
     invariant every kinds: Kinds {
-      if (every name, kind in kinds.of { value_of(name)?.kind() == kind })
+      if (every name, kind in kinds.of { not @loads(name) or value_of(name)?.kind() == kind })
           and @kind_in(kinds) is not none {
         stack_after(@terms, done, kinds) is some(expected) and have_kinds(stack, expected)
       }

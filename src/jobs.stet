@@ -1,5 +1,5 @@
 // A batch of jobs, as the operator wrote it.
-import ./expressions { Expression }
+import ./expressions { Expression, Name }
 
 pub data Batch { name: Text, jobs: List<Job> }
 
@@ -47,12 +47,18 @@ pub spec fn Step.writes(self, record: Text) -> Bool {
   @action is :set_record(written, _) and written == record
 }
 
-pub spec fn Step.reads(self, record: Text) -> Bool {
+pub spec fn Step.assigns(self, variable: Text) -> Bool {
+  @action is :set_variable(assigned, _) and assigned == variable
+}
+
+pub spec fn Step.loads(self, name: Name) -> Bool {
   match @action {
-    :set_record(_, value) | :set_variable(_, value) => value.loads(:record(record))
-    :give_up_if(left, _, right) => left.loads(:record(record)) or right.loads(:record(record))
+    :set_record(_, value) | :set_variable(_, value) => value.loads(name)
+    :give_up_if(left, _, right) => left.loads(name) or right.loads(name)
   }
 }
+
+pub spec fn Step.reads(self, record: Text) -> Bool { @loads(:record(record)) }
 
 pub spec fn Step.touches(self, record: Text) -> Bool { @reads(record) or @writes(record) }
 
@@ -84,5 +90,14 @@ fn Step.records_read(self) -> List<Text> {
   match @action {
     :set_record(_, value) | :set_variable(_, value) => value.records()
     :give_up_if(left, _, right) => left.records() + right.records()
+  }
+}
+
+pub fn Step.variables_read(self) -> List<Text> {
+  claim every variable: Text { result.has(variable) == @loads(:variable(variable)) }
+
+  match @action {
+    :set_record(_, value) | :set_variable(_, value) => value.variables()
+    :give_up_if(left, _, right) => left.variables() + right.variables()
   }
 }

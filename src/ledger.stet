@@ -7,7 +7,8 @@ import ./values { Value }
 // `digest` is a hash of the batch's file, to tell a repeated command from a reused name.
 pub data BatchId { name: Text, digest: [u8; 32] }
 
-// What a piece has set. Nobody else sees it until the piece commits.
+// What a piece has set. Nobody else sees it until the piece commits, and by then it only has the
+// variables that later pieces read.
 pub data Changes { records: Map<Text, Value> = Map(), variables: Map<Text, Value> = Map() }
 
 pub type Ending = committed(Changes) | gave_up(line: Int)

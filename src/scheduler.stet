@@ -11,8 +11,9 @@ import ./expressions { Expression, Kinds, Name, Stuck }
 import ./jobs { Mode, Step, footprint }
 import ./ledger { Changes, Ending, Ledger, PieceEnd, Progress, has_advanced, is_overlay }
 import ./locks { Lock }
+import ./scratch { Scratch, is_needed, is_scratch_of, scratch_variables }
 import ./typing { Typing, is_typed, scope_after, scope_at }
-import ./values { Value }
+import ./values { Kind, Value }
 
 // A piece that has asked for its locks.
 type Attempt {
@@ -22,8 +23,10 @@ type Attempt {
   changes: Changes = Changes {},
 }
 
-// `ready` has the jobs that can take a turn. Any order of them is safe.
+// `scratch` has an item for each job. `ready` has the jobs that can take a turn, and any order of
+// them is safe.
 pub type Scheduler {
+  scratch: List<Scratch>,
   locks: Map<Text, Lock> = Map(),
   attempts: Map<Size, Attempt> = Map(),
   ready: Deque<Size> = Deque(),
@@ -33,43 +36,53 @@ pub data Turn { job: Size, piece: Size, event: Event }
 
 pub type Event = asked_for_locks(waits_for: List<Text>) | ran(line: Int, end: PieceEnd?)
 
-// Each name in the scope has a value of its kind.
-spec fn provides(
-  scope: Kinds,
-  changes: Changes,
-  variables: Map<Text, Value>,
-  records: Map<Text, Value>,
-) -> Bool {
-  every name, kind in scope.of { look_up(name, changes, variables, records)?.kind() == kind }
+// Where a job is among its steps, once it's this many steps into its next piece.
+spec fn position_of(progress: Progress, steps_done: Int) -> Int {
+  progress.job.start_of(progress.pieces_done) + steps_done
 }
 
-// The names that a job can count on, once it's this many steps into its next piece.
+// The names that it can count on there.
 spec fn scope_of(progress: Progress, steps_done: Int, typing: Typing) -> Kinds {
-  scope_at(
-    progress.job.steps(),
-    progress.job.start_of(progress.pieces_done) + steps_done,
-    typing.stored,
-  )
+  scope_at(progress.job.steps(), position_of(progress, steps_done), typing.stored)
+}
+
+// Each of those has a value of its kind, unless it's a variable that the job won't read again.
+spec fn is_supplied(
+  progress: Progress,
+  steps_done: Int,
+  changes: Changes,
+  records: Map<Text, Value>,
+  typing: Typing,
+) -> Bool {
+  every name, kind in scope_of(progress, steps_done, typing).of {
+    (name is :variable(variable)
+        and not is_needed(progress.job.steps(), position_of(progress, steps_done), variable))
+      or look_up(name, changes, progress.variables, records)?.kind() == kind
+  }
 }
 
 // Every job's steps are typed, and the ledger has all that its next piece counts on.
 pub spec fn can_go_on(ledger: Ledger, typing: Typing) -> Bool {
   typing.allows(ledger.records) and every progress in ledger.open_jobs() {
     typing.admits(progress.job.steps(), progress.job.steps().size)
-      and provides(scope_of(progress, 0, typing), Changes {}, progress.variables, ledger.records)
+      and is_supplied(progress, 0, Changes {}, ledger.records, typing)
   }
 }
 
 // So do the pieces that are under way. It doesn't matter which jobs are ready, or in what order.
 pub spec fn Scheduler.is_typed(self, ledger: Ledger, typing: Typing) -> Bool {
-  can_go_on(ledger, typing) and every job, attempt in @attempts {
+  can_go_on(ledger, typing) and @knows_scratch(ledger) and every job, attempt in @attempts {
     ledger.open_jobs().get(job) is some(progress) and attempt.fits(progress, ledger.records, typing)
   }
 }
 
+spec fn Scheduler.knows_scratch(self, ledger: Ledger) -> Bool {
+  @scratch.size == ledger.open_jobs().size
+    and every job, progress in ledger.open_jobs() { is_scratch_of(@scratch[job], progress.job) }
+}
+
 spec fn Attempt.fits(self, progress: Progress, records: Map<Text, Value>, typing: Typing) -> Bool {
-  typing.allows(@changes.records)
-    and provides(scope_of(progress, @steps_done, typing), @changes, progress.variables, records)
+  typing.allows(@changes.records) and is_supplied(progress, @steps_done, @changes, records, typing)
 }
 
 pub fn Scheduler.new(ledger: Ledger) -> Scheduler {
@@ -77,7 +90,10 @@ pub fn Scheduler.new(ledger: Ledger) -> Scheduler {
     if can_go_on(ledger, typing) { result.is_typed(ledger, typing) }
   }
 
-  var scheduler = Scheduler {}
+  var scheduler = Scheduler {
+    scratch: ledger.open_jobs().map(progress => scratch_variables(progress.job)),
+  }
+
   for job, progress in ledger.open_jobs() {
     if not progress.is_over() { scheduler.ready.push_back(job) }
   }
@@ -136,34 +152,41 @@ fn Scheduler.run_next_step(edit self, job: Size, piece: Size, edit ledger: Ledge
   step = steps[attempt.steps_done]
   line = step.line
   view = View { job, progress, records: ledger.records, locks: @locks }
+  spec before = attempt
   prove every typing: Typing {
     if (old self).is_typed(old ledger, typing) {
       is_typed(step.action, scope_of(progress, attempt.steps_done, typing), typing.settled)
-        and identical(
-          scope_of(progress, attempt.steps_done + 1, typing),
-          scope_after(step.action, scope_of(progress, attempt.steps_done, typing)),
+        and provides(
+          scope_of(progress, attempt.steps_done, typing),
+          step,
+          attempt.changes,
+          progress.variables,
+          ledger.records,
         )
     }
   } by {
-    next_step_is_typed(progress, attempt.steps_done, typing)
+    next_step_is_typed(progress, attempt, ledger.records, typing)
   }
 
   gives_up = view.run(step, edit attempt.changes)
   attempt.steps_done += 1
   prove every typing: Typing {
     if (old self).is_typed(old ledger, typing) { attempt.fits(progress, ledger.records, typing) }
+  } by {
+    step_keeps_types(progress, before, attempt, ledger.records, typing)
   }
 
   prove every typing: Typing {
     if (old self).is_typed(old ledger, typing) { @is_typed(ledger, typing) }
   }
 
-  spec finished = attempt
   if not gives_up and attempt.steps_done < steps.size {
     @ready.push_back(job)
     return :ran(line, none)
   }
 
+  spec finished = attempt
+  drop_scratch(edit attempt.changes, piece, @scratch[job])
   Attempt { needs, changes, .. } = @attempts.swap_remove(job) else panic("it has just run")
   ending: Ending = if gives_up { :gave_up(line) } else { :committed(changes) }
   end = PieceEnd { job, piece, ending }
@@ -184,6 +207,12 @@ fn Scheduler.run_next_step(edit self, job: Size, piece: Size, edit ledger: Ledge
 
   if not ledger.open_jobs()[job].is_over() { @ready.push_back(job) }
   :ran(line, end)
+}
+
+fn drop_scratch(edit changes: Changes, piece: Size, scratch: Scratch) {
+  claim only_drops_scratch(old changes, changes, piece, scratch)
+
+  changes.variables.retain((variable, _) => not scratch.has((piece, copy variable)))
 }
 
 fn Scheduler.release(edit self, job: Size, record: Str) {
@@ -211,11 +240,8 @@ fn View.run(self, step: Step, edit changes: Changes) -> Bool {
   claim if succeeds and result { step.may_give_up() and identical(changes, old changes) }
   claim every typing: Typing, scope: Kinds {
     if is_typed(step.action, scope, typing.settled)
-        and typing.allows((old changes).records)
-        and provides(scope, old changes, @progress.variables, @records) {
-      succeeds
-        and typing.allows(changes.records)
-        and provides(scope_after(step.action, scope), changes, @progress.variables, @records)
+        and provides(scope, step, old changes, @progress.variables, @records) {
+      succeeds and has_run(step, scope, old changes, changes)
     }
   }
 
@@ -236,8 +262,10 @@ fn View.run(self, step: Step, edit changes: Changes) -> Bool {
 
 fn View.evaluate(self, expression: Expression, changes: Changes) -> Value {
   claim every scope: Kinds {
-    if provides(scope, changes, @progress.variables, @records)
-        and expression.kind_in(scope) is some(kind) {
+    if (every name, kind in scope.of {
+      not expression.loads(name)
+        or look_up(name, changes, @progress.variables, @records)?.kind() == kind
+    }) and expression.kind_in(scope) is some(kind) {
       succeeds and result.kind() == kind
     }
   }

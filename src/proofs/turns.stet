@@ -2,20 +2,86 @@
 // a record with a value of the same kind, so it takes nothing from the others.
 part of scheduler
 
-proof fn next_step_is_typed(progress: Progress, steps_done: Int, typing: Typing) {
+// Each name in the scope that the step reads has a value of its kind.
+spec fn provides(
+  scope: Kinds,
+  step: Step,
+  changes: Changes,
+  variables: Map<Text, Value>,
+  records: Map<Text, Value>,
+) -> Bool {
+  every name, kind in scope.of {
+    if step.loads(name) { look_up(name, changes, variables, records)?.kind() == kind }
+  }
+}
+
+// The step has given the name that it sets a value of its kind, and has left the others alone.
+spec fn has_run(step: Step, scope: Kinds, was: Changes, now: Changes) -> Bool {
+  match step.action {
+    :set_record(record, value) => identical(now.variables, was.variables)
+      and is_set(record, value.kind_in(scope), was.records, now.records)
+    :set_variable(variable, value) => identical(now.records, was.records)
+      and is_set(variable, value.kind_in(scope), was.variables, now.variables)
+    :give_up_if(_, _, _) => identical(now, was)
+  }
+}
+
+spec fn is_set(name: Text, kind: Kind?, was: Map<Text, Value>, now: Map<Text, Value>) -> Bool {
+  now.get(name)?.kind() == kind
+    and every other: Text { other == name or now.get(other) == was.get(other) }
+}
+
+proof fn next_step_is_typed(
+  progress: Progress,
+  attempt: Attempt,
+  records: Map<Text, Value>,
+  typing: Typing,
+) {
   spec piece = progress.job.pieces[progress.pieces_done]
 
-  require progress.pieces_done < progress.job.pieces.size, 0 <= steps_done < piece.size
+  require progress.pieces_done < progress.job.pieces.size, attempt.steps_done < piece.size
   require typing.admits(progress.job.steps(), progress.job.steps().size)
+  require attempt.fits(progress, records, typing)
 
-  spec scope = scope_of(progress, steps_done, typing)
-  claim is_typed(piece[steps_done].action, scope, typing.settled)
-  claim identical(
-    scope_of(progress, steps_done + 1, typing),
-    scope_after(piece[steps_done].action, scope),
-  )
+  spec scope = scope_of(progress, attempt.steps_done, typing)
+  claim is_typed(piece[attempt.steps_done].action, scope, typing.settled)
+  claim provides(scope, piece[attempt.steps_done], attempt.changes, progress.variables, records)
 
-  piece_is_in_place(progress.job, progress.pieces_done, steps_done)
+  piece_is_in_place(progress.job, progress.pieces_done, attempt.steps_done)
+}
+
+proof fn step_keeps_types(
+  progress: Progress,
+  was: Attempt,
+  now: Attempt,
+  records: Map<Text, Value>,
+  typing: Typing,
+) {
+  spec piece = progress.job.pieces[progress.pieces_done]
+  spec scope = scope_of(progress, was.steps_done, typing)
+
+  require progress.pieces_done < progress.job.pieces.size, was.steps_done < piece.size
+  require is_typed(piece[was.steps_done].action, scope, typing.settled)
+  require was.fits(progress, records, typing), now.steps_done == was.steps_done + 1
+  require has_run(piece[was.steps_done], scope, was.changes, now.changes)
+
+  claim now.fits(progress, records, typing)
+
+  piece_is_in_place(progress.job, progress.pieces_done, was.steps_done)
+  step = piece[was.steps_done]
+  prove identical(scope_of(progress, now.steps_done, typing), scope_after(step.action, scope))
+  prove every variable: Text {
+    if is_needed(progress.job.steps(), position_of(progress, now.steps_done), variable) {
+      step.assigns(variable)
+        or is_needed(progress.job.steps(), position_of(progress, was.steps_done), variable)
+    }
+  }
+}
+
+spec fn only_drops_scratch(was: Changes, now: Changes, piece: Size, scratch: Scratch) -> Bool {
+  identical(now.records, was.records) and every variable: Text {
+    scratch.has((piece, variable)) or now.variables.get(variable) == was.variables.get(variable)
+  }
 }
 
 // The attempts differ at most in the locks that they have.
@@ -31,10 +97,12 @@ spec fn keeps_kinds(was: Map<Text, Value>, now: Map<Text, Value>) -> Bool {
   every record, value in was { now.get(record)?.kind() == value.kind() }
 }
 
-proof fn still_provides(was: Map<Text, Value>, now: Map<Text, Value>) {
+proof fn stays_supplied(was: Map<Text, Value>, now: Map<Text, Value>, typing: Typing) {
   require keeps_kinds(was, now)
-  claim every scope: Kinds, changes: Changes, variables: Map<Text, Value> {
-    if provides(scope, changes, variables, was) { provides(scope, changes, variables, now) }
+  claim every progress: Progress, steps_done: Int, changes: Changes {
+    if is_supplied(progress, steps_done, changes, was, typing) {
+      is_supplied(progress, steps_done, changes, now, typing)
+    }
   }
 }
 
@@ -60,17 +128,22 @@ proof fn ending_keeps_types(
 
   require match end.ending {
     :gave_up(_) => identical(now.records, was.records)
-    :committed(changes) => identical(changes, attempt.changes)
+    :committed(changes) => only_drops_scratch(
+      attempt.changes,
+      changes,
+      end.piece,
+      rest.scratch[end.job],
+    )
       and attempt.steps_done == progress.job.pieces[end.piece].size
       and is_overlay(now.records, changes.records, was.records)
   }
 
   claim rest.is_typed(now, typing)
 
-  still_provides(was.records, now.records)
+  stays_supplied(was.records, now.records, typing)
   piece_is_in_place(progress.job, end.piece, 0)
   prove typing.allows(now.records)
   next = now.open_jobs()[end.job]
-  prove provides(scope_of(next, 0, typing), Changes {}, next.variables, now.records)
+  prove is_supplied(next, 0, Changes {}, now.records, typing)
   prove can_go_on(now, typing)
 }
