@@ -1,11 +1,12 @@
 import big
 import ./batch_syntax { parse_batch }
+import ./passages { Passage }
 
 // The store has a number n and a text t.
 fn verdict_on(jobs: Str) -> Text {
   var stored = Map<Text, Value>()
   stored["n"] = :number(big.Integer.from_int(1))
-  stored["t"] = :text("a")
+  stored["t"] = :text(Passage("a"))
   admit(parse_batch("batch b\n{jobs}").jobs, stored) catch Inadmissible(e) {
     return "{e.line}: {e.problem.message()}"
   }

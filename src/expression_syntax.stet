@@ -2,6 +2,7 @@
 import big
 import scan { Scanner }
 import ./expressions { Divisor, Expression, Name, Term }
+import ./passages { Passage }
 
 pub const name_letters = ascii_set_where(c => c.is_letter() or c.is_digit() or c == '_' or c == '.')
 const digits = ascii_set("0123456789")
@@ -111,7 +112,7 @@ fn parse_template(edit input: Scanner, variables: Set<Text>, edit terms: List<Te
   first = terms.size
   loop {
     literal = parse_literal(edit input)
-    if not literal.is_empty() { terms.push(:constant(:text(literal))) }
+    if not literal.is_empty() { terms.push(:constant(:text(Passage(literal)))) }
     if input.eat("\"") { break }
     if not input.eat("\{") { fail input.error("expected \" to end the text") }
     terms.push(parse_load(edit input, variables))

@@ -12,7 +12,7 @@ fn known(name: Name) -> Value? {
   match name {
     :variable("fee") => :number(big.Integer.from_int(7))
     :record("balance.ann") => :number(big.Integer.from_int(100))
-    :record("name.ann") => :text("Ann")
+    :record("name.ann") => :text(Passage("Ann"))
     else => none
   }
 }

@@ -3,6 +3,7 @@
 part proofs/kinds
 
 import big
+import ./passages { Passage }
 import ./values { Kind, Value }
 
 // A record is shared with other jobs, and a variable belongs to one job.
@@ -152,7 +153,9 @@ fn pop_number(edit stack: List<Value>) -> big.Integer {
   number
 }
 
-fn pop_joined(edit stack: List<Value>, count: Size) -> Text {
+fn pop_joined(edit stack: List<Value>, count: Size) -> Passage {
   if count > stack.size { fail Stuck {} }
-  stack.split_off(stack.size - count).map(value => value.plain_text()).join("")
+  var joined = Passage("")
+  for value in stack.split_off(stack.size - count) { joined.add(value.passage()) }
+  joined
 }

@@ -1,5 +1,6 @@
 import ./batch_syntax { parse_batch }
 import ./chopping { chop_all }
+import ./passages { Passage }
 
 fn id(name: Str) -> BatchId { BatchId { name, digest: [0; 32] } }
 
@@ -13,7 +14,7 @@ fn begun() -> Ledger {
 
 fn commit(job: Size, piece: Size, text: Str) -> PieceEnd {
   var changes = Changes {}
-  changes.records["a"] = :text(text)
+  changes.records["a"] = :text(Passage(text))
   PieceEnd { job, piece, ending: :committed(changes) }
 }
 
@@ -22,12 +23,12 @@ test "pieces take effect in order, and once each" {
   expect ledger.end_piece(commit(0, 1, "early")) fails OutOfTurn {}
   ledger.end_piece(commit(0, 0, "first"))
   expect ledger.end_piece(commit(0, 0, "again")) fails OutOfTurn {}
-  expect ledger.records["a"] == :text("first")
+  expect ledger.records["a"] == :text(Passage("first"))
 
   ledger.end_piece(commit(0, 1, "second"))
   expect ledger.end_piece(commit(0, 2, "extra")) fails OutOfTurn {}
   expect ledger.end_piece(commit(2, 0, "stranger")) fails OutOfTurn {}
-  expect ledger.records["a"] == :text("second")
+  expect ledger.records["a"] == :text(Passage("second"))
 }
 
 test "a job can't give up once it has committed, or commit once it has given up" {

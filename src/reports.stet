@@ -53,7 +53,7 @@ pub fn describe_turn(turn: Turn, job_name: Str) -> Text {
 pub fn describe_record(name: Str, value: Value) -> Text {
   match value {
     :number(number) => "{name} = {number.decimal()}\n"
-    :text(text) => "{name} = \"{escape(text)}\"\n"
+    :text(passage) => "{name} = \"{escape(passage.text())}\"\n"
   }
 }
 

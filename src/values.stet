@@ -1,9 +1,10 @@
 // What a record or a variable holds.
 import big
+import ./passages { Passage }
 
 // Numbers are whole and of any size. An overflow would be one more place where a job could give
 // up, and would keep every sum in the job's first piece.
-pub type Value = number(big.Integer) | text(Text)
+pub type Value = number(big.Integer) | text(Passage)
 
 pub type Kind = number | text
 
@@ -15,12 +16,14 @@ pub fn Value.kind(self) -> Kind {
 }
 
 // The value as it appears in a letter.
-pub fn Value.plain_text(self) -> Text {
+pub fn Value.passage(self) -> Passage {
   match self {
-    :number(number) => number.decimal()
-    :text(text) => text
+    :number(number) => Passage(number.decimal())
+    :text(passage) => passage
   }
 }
+
+pub fn Value.plain_text(self) -> Text { @passage().text() }
 
 // Returns a negative number, 0 or a positive one. Texts are ordered by their bytes.
 pub fn Value.compare(self, other: Value) -> Int? {
@@ -28,7 +31,7 @@ pub fn Value.compare(self, other: Value) -> Int? {
 
   match (self, other) {
     (:number(a), :number(b)) => a.compare(b)
-    (:text(a), :text(b)) => if a < b { -1 } else if a == b { 0 } else { 1 }
+    (:text(a), :text(b)) => a.compare(b)
     else => none
   }
 }
