@@ -1,5 +1,5 @@
 // These tests run the real main on a simulated machine.
-import server/scenarios { CommandResult, run_command, start_command, write_file }
+import server/scenarios { CommandResult, remove_file, run_command, start_command, write_file }
 import ./chopping { chop_all }
 import ./serial_orders { serial_order }
 import ./stories { Story }
@@ -187,6 +187,14 @@ test "a store that isn't there is reported" with scenarios {
   with_tool(() => {
     expect run_command(each("show db", "status db", "resume db"))
       == CommandResult { exit_code: 3, stderr: "chop: there's no store there\n" }
+  })
+}
+
+test "a store that has lost a file isn't said not to be there" with scenarios {
+  with_accounts(() => {
+    remove_file("db/log.1")
+    expect run_command("show db")
+      == CommandResult { exit_code: 3, stderr: "chop: one of the store's two files is missing\n" }
   })
 }
 
