@@ -1,7 +1,9 @@
 // These tests kill the real main, cut its power and fail its disk while it replaces its log with a
-// checkpoint. That takes 4 MiB of log, so a batch hands that much on in a variable.
+// checkpoint, and damage its files on either side of one. A checkpoint takes 4 MiB of log, so a
+// batch hands that much on in a variable.
 import server/scenarios {
-  CommandResult, check_concurrent, power_loss, read_file_bytes, run_command, write_file,
+  CommandResult, check_concurrent, power_loss, read_file_bytes, remove_file, run_command,
+  write_file,
 }
 import ./main
 
@@ -108,4 +110,44 @@ test "a checkpoint doesn't mislead a command that runs at the same time" with sc
   with_checkpoints(each(0, 1), () => check_concurrent(first, second, reads: ["show db"], busy: [
     "in use", "is unfinished",
   ]))
+}
+
+type Damage = removed | emptied | wrong_byte(percent: Int)
+
+fn damage_file(path: Str, damage: Damage) {
+  match damage {
+    :removed => remove_file(path)
+    :emptied => write_file(path, "")
+    :wrong_byte(percent) => {
+      var contents = read_file_bytes(path) else panic("a store has both files")
+      used = contents.find_last_where(byte => byte != 0) else panic("neither is empty")
+      contents[used * percent / 100] ^= 1
+      write_file(path, contents)
+    }
+  }
+}
+
+// A log that has only lost its end isn't tried, since that looks like a power cut (NOTES.md).
+test "a damaged store gives the right answer, or says what's wrong with it" with scenarios {
+  (earlier, file) = (each(0, 1), each(0, 1))
+  damage = each(Damage.removed, :emptied, :wrong_byte(2), :wrong_byte(30), :wrong_byte(60))
+  (command, only_reads) =
+    each(("status db", true), ("show db", true), ("resume db", false), ("run db night", false))
+  with_checkpoints(earlier, () => {
+    write_file("night", "batch night\njob j\nset digits = digits + 1\nset digits = digits * 2")
+    expect run_command("run db night").exit_code == 0
+    right = run_command(command)
+
+    damage_file("db/log.{file}", damage)
+    answer = run_command(command)
+    if damage is :removed and only_reads {
+      expect answer
+        == CommandResult { exit_code: 3, stderr: "chop: one of the store's two files is missing\n" }
+    } else if file == earlier {
+      expect answer.exit_code == 3 and answer.stdout == ""
+      expect answer.stderr.starts_with("chop: the journal is damaged")
+    } else {
+      expect answer == right
+    }
+  })
 }
