@@ -43,8 +43,6 @@ table Trouble  | exit_code: u8 {
   stopped      | 4
 }
 
-const no_store = "there's no store there"
-
 type Failure { trouble: Trouble, message: Text }
 
 fn main() -> u8 {
@@ -69,7 +67,7 @@ fn report(trouble: Trouble, message: Str) -> u8 {
 
 fn describe_store_error(failure: error.Error) -> Text {
   match failure.cause {
-    :missing => no_store
+    :missing => "one of the store's two files is missing"
     :busy => "the store is in use by another run"
     else => failure.operator_message()
   }
@@ -79,10 +77,19 @@ fn carry_out(command: Command) {
   match command {
     :plan(jobs, options) => print_plan(read_source(jobs), options)
     :run(store, jobs, options) => run(store.path(), read_source(jobs), options)
-    :resume(store, options) => resume(store.path(), options)
-    :status(store) => print(describe_status(read_ledger(store.path())))
-    :show(store, options) => show(store.path(), options)
+    :resume(store, options) => resume(existing(store), options)
+    :status(store) => print(describe_status(read_ledger(existing(store))))
+    :show(store, options) => show(existing(store), options)
   }
+}
+
+// Only `run` creates a store.
+fn existing(store: cli.File) -> Path {
+  if not has_store(store.path()) {
+    fail Failure { trouble: :store_failed, message: "there's no store there" }
+  }
+
+  store.path()
 }
 
 fn print_plan(source: Str, options: Plan) {
@@ -110,7 +117,6 @@ fn run(folder: Path, source: Str, options: RunOptions) {
 }
 
 fn resume(folder: Path, options: RunOptions) {
-  if not has_store(folder) { fail Failure { trouble: :store_failed, message: no_store } }
   var store = Store.open(folder)
   name: Text = store.ledger.open?.id.name else return print("no batch is unfinished\n")
   drive(edit store, options, text => print(text))

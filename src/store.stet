@@ -36,8 +36,11 @@ pub fn Store.open(folder: Path) -> Store {
   Store { log, ledger }
 }
 
-// Whether a store has been created there. The log's first file has this name.
-pub fn has_store(folder: Path) -> Bool { io.exists("{folder}/{log_name}.0") }
+// The log takes turns between two files, so either may have all of the records.
+fn log_files(folder: Path) -> [Path; 2] { ["{folder}/{log_name}.0", "{folder}/{log_name}.1"] }
+
+// Whether there's a store there, even a damaged one.
+pub fn has_store(folder: Path) -> Bool { log_files(folder).any(file => io.exists(file)) }
 
 fn replay(edit ledger: Ledger, record: [u8]) -> Bool {
   entry = bytes.try_decode<Entry>(record) else return false
@@ -99,10 +102,7 @@ pub fn read_ledger(folder: Path) -> Ledger {
   wal.read(folder, log_name, record => replay(edit ledger, record))
 
   // A writer may have been killed before its sync. What we show has to survive a power cut.
-  for number in 0..2 {
-    file: Path = "{folder}/{log_name}.{number}"
-    if io.exists(file) { io.sync(file) }
-  }
+  for file in log_files(folder) { io.sync(file) }
 
   ledger
 }
