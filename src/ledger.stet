@@ -181,7 +181,7 @@ pub fn Ledger.finish(edit self) {
 
   claim if fails { identical(self, old self) }
   claim if succeeds {
-    @open is none and old @open is some(batch) and @finished.has(batch.id.name)
+    @open is none and old @open is some(batch) and @finished.get(batch.id.name)?.id == batch.id
   }
 
   claim identical(@records, old @records)

@@ -139,6 +139,8 @@ fn show(folder: Path, options: Show) {
     options.partial or (last read_ledger returned ledger and ledger.open is none)
   }
 
+  claim never uses Stdout except [io.with_stdout]
+
   ledger = read_ledger(folder)
   if ledger.open is some(batch) and not options.partial {
     message = "batch {batch.id.name} is unfinished, and --partial would show jobs half done"

@@ -68,7 +68,7 @@ pub data RunOptions {
 pub RunOptions is cli.Cli
 
 // Runs the open batch from where it had got to. If it stops early, the pieces that were under way
-// are dropped, as they would be by a kill. The trace is held back until what it tells of is saved.
+// are dropped, as they would be by a kill. The trace is held back until its commits are saved.
 pub fn drive<E>(edit store: Store, options: RunOptions, print: fn(Str) fails E) {
   proved require store.unsaved_count() == 0
 

@@ -110,6 +110,8 @@ pub fn Scheduler.take_turn(edit self, edit ledger: Ledger) -> Turn {
     if (old self).is_typed(old ledger, typing) { succeeds and @is_typed(ledger, typing) }
   }
 
+  claim if succeeds and result.event is not :ran(_, some(_)) { identical(ledger, old ledger) }
+
   job = @ready.pop_front() else panic("the piece that asked first never waits")
   piece = ledger.open_jobs()[job].pieces_done
   event = if @attempts.has(job) {
@@ -142,6 +144,7 @@ fn Scheduler.ask_for_locks(edit self, job: Size, steps: [Step]) -> Event {
 
 fn Scheduler.run_next_step(edit self, job: Size, piece: Size, edit ledger: Ledger) -> Event {
   proved require ledger.open_jobs().get(job)?.pieces_done == piece
+  claim if succeeds and result is not :ran(_, some(_)) { identical(ledger, old ledger) }
   claim every typing: Typing {
     if (old self).is_typed(old ledger, typing) { succeeds and @is_typed(ledger, typing) }
   }

@@ -68,6 +68,13 @@ pub fn Store.take_turn(edit self, edit scheduler: Scheduler) -> Turn {
     }
   }
 
+  // The ledger only changes by a piece that then waits to be saved.
+  claim if result.event is :ran(_, some(_)) {
+    @unsaved_count() == (old self).unsaved_count() + 1
+  } else {
+    @unsaved_count() == (old self).unsaved_count() and identical(@ledger, old @ledger)
+  }
+
   turn = scheduler.take_turn(edit @ledger) catch _ { panic("an admitted step never gets stuck") }
   if turn.event is :ran(_, some(end)) { @unsaved.add(end) }
   turn
@@ -77,6 +84,9 @@ pub fn Store.unsaved_count(self) -> Size { @unsaved.ends.size }
 
 // Makes every piece that has ended durable, with one sync.
 pub fn Store.save(edit self) {
+  // No piece stops waiting unless the log has taken an entry.
+  claim if @unsaved_count() != (old self).unsaved_count() { BlockingLog.append returned _ }
+
   if @unsaved.ends.is_empty() { return }
   @log.append(bytes.encode(Entry.pieces_ended(@unsaved.ends)))
   @unsaved = Unsaved()
