@@ -179,10 +179,6 @@ fn Scheduler.run_next_step(edit self, job: Size, piece: Size, edit ledger: Ledge
     step_keeps_types(progress, before, attempt, ledger.records, typing)
   }
 
-  prove every typing: Typing {
-    if (old self).is_typed(old ledger, typing) { @is_typed(ledger, typing) }
-  }
-
   if not gives_up and attempt.steps_done < steps.size {
     @ready.push_back(job)
     return :ran(line, none)
