@@ -8,6 +8,20 @@
   steps between them.
 - **May a person read the records in the middle of a batch?** A reader is not one of the jobs, and
   could tell that a job is half done. So reading is refused then, unless they ask for it.
+- **Should a value have a largest size?** We assume not. So a job whose value outgrows memory, as
+  by squaring a number 40 times, can't finish after its first piece has committed. A batch that has
+  begun can't be abandoned, so its store takes no other. A limit would have to refuse such a batch
+  before it begins, and would refuse some that fit. Or an operator could be allowed to abandon a
+  batch, which breaks rule 3.
+- **Must a log that has lost its end be noticed?** We assume not, since that looks like a power cut
+  during a write. A copy of a store that was cut short opens as the store was earlier, perhaps
+  several batches ago, and `status` and `show` give no warning. Noticing would take a second synced
+  file that says how long the log is.
+- **May the log grow large during a batch?** It does if a long value changes in many groups of
+  pieces, as the square of that value's length (README.md, Size). Checkpoints in the middle of a
+  batch would bound it, but each would have to save all of the batch's steps again.
+- **Does every rejected cut need its whole cycle?** We assume so. A ring of 3,000 transfers then has
+  a plan of 1 GB. Shortening long cycles would leave the operator unable to check them.
 
 ## Rules that must always hold
 1. When a batch ends, the records are what running its whole jobs one at a time, in some order,
@@ -29,13 +43,15 @@
 - A batch counts as the same only if its file is, byte for byte. Any other file with that batch's
   name is refused, and `resume` needs no file.
 - Pieces commit one by one, and are synced to disk in groups of 1,000, or of `--sync-every`. A
-  kill loses at most the latest group, whole, and those pieces run again. Nothing is printed about
-  a piece before its sync.
+  kill loses at most the latest group, whole, and those pieces run again. No piece is said to have
+  committed or given up before its sync. A trace may show the earlier steps of one that's then lost.
 - A second `run` or `resume` on a store that's in use fails at once. `status` and `show` can read
   it meanwhile, though rarely they too say that it's in use.
 - `plan` doesn't look at a store, so it doesn't notice a missing record or a wrong kind.
-- Records are never removed, and a batch that has begun can't be abandoned, since its committed
-  pieces can't be undone. Values have no size limit, so a job whose value outgrows memory holds up
-  its store.
-- Damage in the log is refused, except in its last entry. That looks like a power cut during a
-  write, so the entry is dropped, and its work is done again.
+- `run` creates a missing store even if it then refuses the batch for a missing record or a wrong
+  kind.
+- Records are never removed, and neither are the summaries of finished batches.
+- Damage in the log is refused, unless no sound entry follows it. Then the end is dropped, and
+  repeating the runs does that work again.
+- `status` and `show` sync the log before they print, so they fail on a disk that can't sync. They
+  also need both of its files, while `run` and `resume` replace the spare one if it's missing.

@@ -31,7 +31,8 @@ A rejected cut is explained like this:
 
 The exit code is 0 on success, even if some jobs gave up. It's 1 if the batch or the request is
 refused, 2 for a wrong command line or an unreadable batch file, 3 if the store or the output
-failed or the store is in use, and 4 if `--stop-after` left the batch unfinished.
+failed or the store is in use, and 4 if `--stop-after` left the batch unfinished. A closed pipe, as
+after `--trace | head`, ends the command like a kill, with 141.
 
 ## Writing jobs
 
@@ -67,12 +68,16 @@ Proved, with where each proof stops:
 - So in whatever order whole pieces take effect, conflicts never make each of a ring of jobs go
   before the next. By the usual theory, the records then equal a one-at-a-time run. That last
   step, and that the locks make each piece take effect whole, are only tested.
-- A job is cut at every place that no give-up follows and that no cycle which was found spans. That
-  each cycle which was found is real is only tested.
+- Given the cycles, a job is cut at every place that no give-up follows and that none of them spans.
+  That each cycle is real, and that `run` makes all of those cuts, are only tested.
 - No step of an admitted batch meets a missing name, a value of the wrong kind or a zero divisor,
   in any order of the jobs, or after starting again from the ledger. That the ledger reads back
   from disk as it was, that every job gets its turn, and that good batches are admitted are only
   tested. A value can still outgrow memory.
+- No variable is dropped at a commit while a later step still reads its value. That the others are
+  dropped is only tested.
+- Joining two texts gives the bytes of one and then the other, though long ones share their memory.
+  Comparing and saving them are only tested.
 - The ledger, which is the store's state in memory, accepts a job's next piece and no other, so no
   piece takes effect twice or out of order. A commit sets just what the piece wrote, and giving up
   sets nothing and is only accepted from a first piece.
@@ -83,7 +88,9 @@ Proved, with where each proof stops:
   lock to another. A job that releases a lock no longer holds it, unless it had asked twice, and
   jobs get it in the order that they asked. That a piece releases all of its locks is only tested.
 - A run takes no further step while `--sync-every` pieces are waiting to be saved, and leaves none
-  waiting when it ends normally. That saving them makes them durable is only tested.
+  waiting when it ends normally. Each piece that ends waits until the log has taken an entry. That
+  the entry has those pieces and is durable, and that a commit is only printed after that, are only
+  tested.
 - `show` prints no record from a ledger with an unfinished batch, unless it's given `--partial`.
 
 The proofs take the claims of Stet's own libraries as given, such as those for graphs and for large
@@ -103,21 +110,27 @@ Only tested:
 - Each piece takes effect once, and what was reported stays, through simulated kills, power cuts,
   disk failures and simultaneous runs, including during a checkpoint of the log, and through real
   kills in a batch of 100,000 jobs.
+- A store that has a file missing or a byte wrong gives the right answer, or is refused. NOTES.md
+  has the exception, which is at the end of the log.
 - Reading a batch's file, the values that steps work out, and the output.
 
 ## Size
 
 The records and the running batch are held in memory, and pieces take turns on one core. A batch
-of 100,000 jobs and 500,000 steps runs in about 3 s and 400 MB, and one ten times as large in about
-40 s and 3.6 GB. Planning it takes about as long, unless the cycles are long: explaining 100,000
-random transfers takes over a minute, where `plan --job NAME` explains just one. A step copies
-the texts that it uses, so building one report by 100,000 appends takes about 30 s.
+of 100,000 jobs and 500,000 steps runs in about 3 s and 500 MB, and one ten times as large in about
+30 s and 5 GB. Planning it takes about as long, unless the cycles are long: explaining 100,000
+random transfers takes 30 s or more and prints 140 MB, where `plan --job NAME` explains just one.
+
+Building one report by 100,000 appends takes about a second. But each sync saves the whole of every
+value that has changed, and the log only shrinks when a batch ends. So that report needs 170 MB of
+disk meanwhile, and one three times as long needs 1.5 GB. A larger `--sync-every` needs less.
 
 ## The code
 
 `batch_syntax` reads `jobs`, and `admission` checks them. `conflicts`, `cycles` and `chopping` cut
 them, and `evidence` and `plan` explain that. `scheduler` runs the pieces under `locks` and commits
 them to the `ledger`, which `store` keeps in a write-ahead log. `runner` ties those together.
+`scratch` finds the variables that needn't be committed, and `passages` lets texts share memory.
 
 `conflict_graph` and `typing` define the terms that the claims use, and src/proofs has the lemmas.
 The tests' generated batches and their models are in `sketches` and `stories`.
