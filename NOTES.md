@@ -49,9 +49,9 @@
   it meanwhile, though rarely they too say that it's in use.
 - `plan` doesn't look at a store, so it doesn't notice a missing record or a wrong kind.
 - `run` creates a missing store even if it then refuses the batch for a missing record or a wrong
-  kind.
+  kind. It only says that the store is new if the batch begins.
 - Records are never removed, and neither are the summaries of finished batches.
 - Damage in the log is refused, unless no sound entry follows it. Then the end is dropped, and
-  repeating the runs does that work again.
+  repeating the runs does that work again. Damage in a checkpoint is always refused.
 - `status` and `show` sync the log before they print, so they fail on a disk that can't sync. They
   also need both of its files, while `run` and `resume` replace the spare one if it's missing.
