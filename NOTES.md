@@ -1,42 +1,44 @@
 # Notes
 
 ## Open questions
-- **Which jobs count as "other jobs"?** A cut is only safe among the jobs that it was worked out
-  for. So jobs come in a named batch, and a store takes no new batch until the last has finished.
-  Should a job be able to join a batch that's under way? That would mean cutting less.
-- **May pieces reorder a job's steps?** We assume not. When two steps are rejoined, so are all the
-  steps between them.
-- **May a person read the records in the middle of a batch?** A reader is not one of the jobs, and
-  could tell that a job is half done. So reading is refused then, unless they ask for it.
-- **Should a value have a largest size?** We assume not. So a job whose value outgrows memory, as
-  by squaring a number 40 times, can't finish after its first piece has committed. A batch that has
-  begun can't be abandoned, so its store takes no other. A limit would have to refuse such a batch
-  before it begins, and would refuse some that fit. Or an operator could be allowed to abandon a
-  batch, which breaks rule 3.
-- **Must a log that has lost its end be noticed?** We assume not, since that looks like a power cut
-  during a write. A copy of a store that was cut short opens as the store was earlier, perhaps
-  several batches ago, and `status` and `show` give no warning. Noticing would take a second synced
-  file that says how long the log is.
-- **May the log grow large during a batch?** It does if a long value changes in many groups of
-  pieces, as the square of that value's length (README.md, Size). Checkpoints in the middle of a
-  batch would bound it, but each would have to save all of the batch's steps again.
-- **Does every rejected cut need its whole cycle?** We assume so. A ring of 3,000 transfers then has
-  a plan of 1 GB. Shortening long cycles would leave the operator unable to check them.
+None.
 
 ## Rules that must always hold
 1. When a batch ends, the records are what running its whole jobs one at a time, in some order,
-   would have left.
+   would have left. That includes records that were worked out from a total.
 2. Every step that may give up, and every step before it, is in its job's first piece. A job that
-   gives up changes nothing.
+   gives up changes nothing: it creates no record, and other jobs' contributions stay. A
+   contribution is what an `add`, a `raise` or a `lower` does to its record.
 3. Once a job's first piece has committed, each remaining piece takes effect exactly once and in
    order, however often the engine is killed or the command is repeated.
-4. No piece reads or writes a record that another running piece writes, and pieces never wait for
-   each other forever.
+4. Running pieces only share a record if all of them read it, all add to it, all raise it or all
+   lower it. One that writes it, or uses it in two ways, has it alone. Pieces get a record in the
+   order that they asked, and never wait for each other forever.
 5. A cut is only rejected for a true reason, which the operator is told: a later step that may
-   give up, or a cycle of same-job links and conflicts.
+   give up, or a cycle of same-job links and conflicts. Steps of two jobs conflict on a record
+   unless both read, both add, both raise or both lower it.
 6. What the engine has reported as committed survives a kill or a power cut.
+7. Each contribution of a job that doesn't give up counts exactly once, however pieces overlap and
+   however often the engine is killed.
+8. No cut is rejected, and no piece waits, merely because jobs add to, raise or lower a record in
+   the same way.
 
 ## Other rules
+- A store runs one batch at a time. A cut is only safe among the jobs that it was worked out for,
+  so no job joins a batch that's under way, and no batch begins until the last has finished.
+- A job's steps are never reordered. When two are rejoined, so are all the steps between them.
+- `show` is refused in the middle of a batch, unless it's given `--partial`. It then counts the
+  committed pieces only.
+- A value has no largest size, and a batch that has begun can't be abandoned. So a job whose value
+  outgrows memory, as by squaring a number 40 times, can't finish, and its store takes no other
+  batch.
+- A log that has lost its end gets no warning, since that looks like a power cut during a write.
+  The store opens as it was earlier, perhaps several batches ago.
+- The log may grow during a batch, and only shrinks when one ends.
+- An explanation gives its whole cycle, however long. A ring of 3,000 transfers has a plan of 1 GB.
+- A piece that could share a record still waits behind one that asked earlier and can't.
+- If one step contributes to a new record and another makes it a text, the refusal is at the later
+  of the two, and names the contribution's line in either case.
 - The order of the jobs in a file promises nothing about which goes first. A resumed batch may
   end up in a different one-at-a-time order than an uninterrupted one.
 - A job that gave up isn't tried again. To retry it, put it in a new batch.
