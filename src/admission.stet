@@ -13,6 +13,8 @@ pub type Problem =
   | bad_expression(KindError)
   | mixed_comparison
   | changed_kind(record: Text, kind: Kind)
+  | text_contributed
+  | total_made_text(record: Text, contribution_line: Int)
 
 pub fn Problem.message(self) -> Text {
   match self {
@@ -21,6 +23,8 @@ pub fn Problem.message(self) -> Text {
     :bad_expression(:arithmetic_on_text) => "a text can't be used in arithmetic"
     :mixed_comparison => "a number can't be compared with a text"
     :changed_kind(record, kind) => "{record} has to stay a {kind.name}"
+    :text_contributed => "`add`, `raise` and `lower` need a number, and this value is a text"
+    :total_made_text(record, line) => "{record} has to stay a number, since line {line} needs one"
   }
 }
 
@@ -42,7 +46,10 @@ pub fn admit(jobs: [Job], stored: Map<Text, Value>) {
     }
 
     spec was = typing_of(stored, new_kinds)
-    admit_steps(job.steps, stored, edit new_kinds)
+    admit_steps(job.steps, stored, edit new_kinds) catch refusal {
+      fail Inadmissible { ..refusal, problem: with_cause(refusal.problem, jobs, stored) }
+    }
+
     prove every earlier in 0..done {
       typing_of(stored, new_kinds).admits(jobs[earlier].steps, jobs[earlier].steps.size)
     } by {
@@ -56,6 +63,21 @@ pub fn admit(jobs: [Job], stored: Map<Text, Value>) {
   }
 
   prove typing_of(stored, new_kinds).starts_from(stored)
+}
+
+// When a new record is both contributed to and made a text, either step may be the mistake.
+fn with_cause(problem: Problem, jobs: [Job], stored: Map<Text, Value>) -> Problem {
+  :changed_kind(record, :number) = problem else return problem
+  if stored.has(record) { return problem }
+  for job in jobs {
+    for step in job.steps {
+      if step.action is :contribute(total, _, _) and total == record {
+        return :total_made_text(record, step.line)
+      }
+    }
+  }
+
+  problem
 }
 
 fn admit_steps(steps: [Step], stored: Map<Text, Value>, edit new_kinds: Map<Text, Kind>) {
@@ -103,8 +125,9 @@ fn Scope.check(edit self, action: Action, edit new_kinds: Map<Text, Kind>) {
     :give_up_if(left, _, right) => {
       if @kind_of(left) != @kind_of(right) { fail Problem.mixed_comparison }
     }
-    :set_record(record, value) => {
+    :set_record(record, value) | :contribute(record, _, value) => {
       kind = @kind_of(value)
+      if action is :contribute(_, _, _) and kind is :text { fail Problem.text_contributed }
       settled = @stored.get(record)?.kind() else new_kinds.get_or_insert(record, kind)
       if kind != settled { fail Problem.changed_kind(record, settled) }
       @own[:record(record)] = kind

@@ -1,5 +1,6 @@
 // Reads a batch's file, which has one heading or step on each line. README.md describes it.
 import scan { ParseError, Scanner }
+import ./contributions { Contribution }
 import ./expression_syntax { name_letters, parse_expression, parse_name }
 import ./jobs { Action, Batch, Comparison, Job, Step }
 
@@ -64,11 +65,7 @@ fn parse_title(edit input: Scanner) -> Str {
 
 fn parse_action(edit input: Scanner, edit variables: Set<Text>) -> Action {
   if input.eat_keyword("set", name_letters) {
-    record = parse_name(edit input)
-    if variables.has(record) {
-      fail input.error_at(input.offset() - record.size, "{record} is a variable, so use `let`")
-    }
-
+    record = parse_record(edit input, variables)
     input.expect_token("=")
     return :set_record(record, parse_expression(edit input, variables))
   }
@@ -81,15 +78,43 @@ fn parse_action(edit input: Scanner, edit variables: Set<Text>) -> Action {
     return :set_variable(variable, value)
   }
 
+  if input.eat_keyword("add", name_letters) {
+    value = parse_expression(edit input, variables)
+    expect_to(edit input)
+    return :contribute(parse_record(edit input, variables), :add, value)
+  }
+
+  for contribution in [Contribution.raise, :lower] {
+    if input.eat_keyword(contribution.name, name_letters) {
+      record = parse_record(edit input, variables)
+      expect_to(edit input)
+      return :contribute(record, contribution, parse_expression(edit input, variables))
+    }
+  }
+
   for word in ["give", "up", "if"] {
     if not input.eat_keyword(word, name_letters) {
-      fail input.error("expected `set`, `let`, `give up if` or `job`")
+      fail input.error("expected `set`, `let`, `add`, `raise`, `lower`, `give up if` or `job`")
     }
   }
 
   left = parse_expression(edit input, variables)
   comparison = parse_comparison(edit input)
   :give_up_if(left, comparison, parse_expression(edit input, variables))
+}
+
+// Reads the name of the record that a step changes.
+fn parse_record(edit input: Scanner, variables: Set<Text>) -> Text {
+  record = parse_name(edit input)
+  if variables.has(record) {
+    fail input.error_at(input.offset() - record.size, "{record} is a variable, so use `let`")
+  }
+
+  record
+}
+
+fn expect_to(edit input: Scanner) {
+  if not input.eat_keyword("to", name_letters) { fail input.error("expected `to`") }
 }
 
 fn parse_comparison(edit input: Scanner) -> Comparison {

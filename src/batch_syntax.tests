@@ -10,6 +10,10 @@ const sample = """
     set balance = balance - fee
   job letter
     set letter = "#\{name}: \{fee}\\n"
+  job figures
+    add -fee to refunds
+    raise high to 2 * fee
+    lower low to fee
   """
 
 fn mistake_in(source: Str) -> Text {
@@ -19,14 +23,15 @@ fn mistake_in(source: Str) -> Text {
 
 test "a batch has jobs, whose steps know their lines" {
   batch = parse_batch(sample)
-  expect batch.name == "2027-01-07" and batch.jobs.map(job => job.name) == ["pay-ann", "letter"]
+  expect batch.name == "2027-01-07"
+    and batch.jobs.map(job => job.name) == ["pay-ann", "letter", "figures"]
   expect batch.jobs[0].steps.map(step => (step.line, step.may_give_up()))
     == [(5, true), (6, false), (7, false)]
   expect parse_batch("\u{feff}" + sample.replace("\n", "\r\n")) == batch
 }
 
 test "a name is a variable from its `let` to the end of its job" {
-  [pay, letter] = parse_batch(sample).jobs else panic("two jobs")
+  [pay, letter, _] = parse_batch(sample).jobs else panic("three jobs")
   expect footprint(pay.steps[1..2]) == Map.of_pairs([("fee", Mode.read)])
   expect footprint(pay.steps[2..]) == Map.of_pairs([("balance", Mode.write)])
   expect footprint(letter.steps).get("fee") == :read
@@ -56,7 +61,38 @@ test "mistakes are reported with their line" {
   expect mistake_in("batch b\njob j\ngive up if a = 1")
     == "3: column 14: expected ==, !=, <, <=, > or >="
   expect mistake_in("batch b\njob j\n stop")
-    == "3: column 2: expected `set`, `let`, `give up if` or `job`"
+    == "3: column 2: expected `set`, `let`, `add`, `raise`, `lower`, `give up if` or `job`"
+}
+
+test "`add`, `raise`, `lower` and `to` can still be names" {
+  name = each("add", "raise", "lower", "to")
+  (contribution, line) = each(
+    (Contribution.add, "add {name} to {name}"),
+    (Contribution.raise, "raise {name} to {name}"),
+    (Contribution.lower, "lower {name} to {name}"),
+  )
+  steps = parse_batch("batch {name}\njob {name}\n{line}\nset {name} = {name}").jobs[0].steps
+  :set_record(_, value) = steps[1].action else panic("it's a `set`")
+  expect steps[0].action == :contribute(name, contribution, value)
+}
+
+test "a malformed contribution is reported with its line" {
+  (step, mistake) = each(
+    ("add", "column 4: expected a number, a text or a name"),
+    ("add 1", "column 6: expected `to`"),
+    ("add to fees", "column 8: expected `to`"),
+    ("add 1 tofees", "column 7: expected `to`"),
+    ("add 1 to", "column 9: expected a name"),
+    ("add 1 to 2", "column 10: expected a name"),
+    ("add 1 to a + b", "column 12: expected the end of the line"),
+    ("add 1 to v", "column 10: v is a variable, so use `let`"),
+    ("raise 1 to a", "column 7: expected a name"),
+    ("raise a = 1", "column 9: expected `to`"),
+    ("raise v to 1", "column 7: v is a variable, so use `let`"),
+    ("lower a to", "column 11: expected a number, a text or a name"),
+    ("lower v to 1", "column 7: v is a variable, so use `let`"),
+  )
+  expect mistake_in("batch b\njob j\nlet v = 1\n{step}") == "4: {mistake}"
 }
 
 test "a damaged file is read or refused, and nothing panics" (position: u16, new_byte: u8?) {

@@ -1,4 +1,5 @@
 // A batch of jobs, as the operator wrote it.
+import ./contributions { Contribution }
 import ./expressions { Expression, Name }
 
 pub data Batch { name: Text, jobs: List<Job> }
@@ -12,6 +13,7 @@ pub type Action =
   | set_record(record: Text, value: Expression)
   | set_variable(variable: Text, value: Expression)
   | give_up_if(left: Expression, comparison: Comparison, right: Expression)
+  | contribute(record: Text, contribution: Contribution, value: Expression)
 
 // A symbol comes before any that it starts with, so that the first match is the right one.
 pub table Comparison | symbol: Str {
@@ -44,7 +46,7 @@ pub table Mode | verb: Str {
 pub fn Step.may_give_up(self) -> Bool { @action is :give_up_if(_, _, _) }
 
 pub spec fn Step.writes(self, record: Text) -> Bool {
-  @action is :set_record(written, _) and written == record
+  @action is :set_record(written, _) | :contribute(written, _, _) and written == record
 }
 
 pub spec fn Step.assigns(self, variable: Text) -> Bool {
@@ -53,7 +55,7 @@ pub spec fn Step.assigns(self, variable: Text) -> Bool {
 
 pub spec fn Step.loads(self, name: Name) -> Bool {
   match @action {
-    :set_record(_, value) | :set_variable(_, value) => value.loads(name)
+    :set_record(_, value) | :set_variable(_, value) | :contribute(_, _, value) => value.loads(name)
     :give_up_if(left, _, right) => left.loads(name) or right.loads(name)
   }
 }
@@ -78,7 +80,7 @@ pub fn footprint(steps: [Step]) -> Map<Text, Mode> {
       if not modes.has(record) { modes[record] = :read }
     }
 
-    if step.action is :set_record(record, _) { modes[record] = :write }
+    if step.action is :set_record(record, _) | :contribute(record, _, _) { modes[record] = :write }
   }
 
   modes
@@ -88,7 +90,7 @@ fn Step.records_read(self) -> List<Text> {
   claim every record: Text { result.has(record) == @reads(record) }
 
   match @action {
-    :set_record(_, value) | :set_variable(_, value) => value.records()
+    :set_record(_, value) | :set_variable(_, value) | :contribute(_, _, value) => value.records()
     :give_up_if(left, _, right) => left.records() + right.records()
   }
 }
@@ -97,7 +99,7 @@ pub fn Step.variables_read(self) -> List<Text> {
   claim every variable: Text { result.has(variable) == @loads(:variable(variable)) }
 
   match @action {
-    :set_record(_, value) | :set_variable(_, value) => value.variables()
+    :set_record(_, value) | :set_variable(_, value) | :contribute(_, _, value) => value.variables()
     :give_up_if(left, _, right) => left.variables() + right.variables()
   }
 }

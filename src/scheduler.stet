@@ -254,6 +254,12 @@ fn View.run(self, step: Step, edit changes: Changes) -> Bool {
       @check_lock(record, :write)
       changes.records[record] = @evaluate(value, changes)
     }
+    :contribute(record, contribution, value) => {
+      @check_lock(record, :write)
+      so_far = changes.records.get(record) else @records.get(record)
+      changes.records[record] = contribution.apply(so_far, @evaluate(value, changes))
+        else fail Stuck {}
+    }
   }
 
   false

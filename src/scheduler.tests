@@ -180,3 +180,25 @@ test "each comparison gives up when it should" {
     expect ledger.finished["b"].give_ups.size == if expected[index] == '+' { 1 } else { 0 }
   }
 }
+
+test "a contribution creates its record or changes it, and its job sees that" {
+  (steps, expected) = each(
+    ("add -5 to x", "-5"),
+    ("raise x to -5", "-5"),
+    ("lower x to 5", "5"),
+    ("set x = 3\nadd -5 to x", "-2"),
+    ("set x = -3\nraise x to -5\nraise x to -4", "-3"),
+    ("set x = 3\nlower x to 5\nlower x to -4", "-4"),
+    ("add 3 to x\nadd x to x\nraise x to x + 1", "7"),
+    ("add 3 to x\nraise x to 10\nadd 4 to x\nlower x to 12", "12"),
+    ("add 3 to x\nset x = 1\nadd 1 to x", "2"),
+    ("add 9223372036854775807 to x\nadd 1 to x", "9223372036854775808"),
+  )
+
+  // With a last step that may give up, the job is one piece.
+  ending = each("", "give up if 1 == 2")
+  var ledger = Ledger()
+  _ = run(edit ledger, "batch b\njob j\n{steps}\nset seen = x\n{ending}")
+  expect ledger.records["x"].plain_text() == expected
+  expect ledger.records["seen"].plain_text() == expected
+}

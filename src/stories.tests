@@ -17,6 +17,7 @@ type Line =
   | set(record: Text, Formula)
   | let(variable: Text, Formula)
   | give_up(Formula, symbol: Text, Formula)
+  | contribute(verb: Text, record: Text, Formula)
 
 pub type Datum = number(big.Integer) | text(Text)
 
@@ -62,6 +63,15 @@ fn Author.line(edit self, edit rng: Rng) -> Line {
   if rng.chance(0.1) {
     symbol = ["==", "!=", "<", "<=", ">", ">="][rng.below(6)]
     return :give_up(formula, symbol, @formula(is_text != rng.chance(@slips), edit rng))
+  }
+
+  // Half go to a few records, and a record mostly gets one kind, so that pieces can share them.
+  total = if rng.chance(0.5) { record } else { [0, 2, 5][rng.below(3)] }
+  if rng.chance(0.2) and (total % 3 != 1 or rng.chance(@slips)) and not @variables.has("r{total}") {
+    verb = ["add", "lower", "raise"][if rng.chance(0.1) { rng.below(3) } else { total % 4 % 3 }]
+    amount = @formula(rng.chance(@slips), edit rng)
+    @is_text["r{total}"] = false
+    return :contribute(verb, "r{total}", amount)
   }
 
   // A variable may hide a record, and may change its kind.
@@ -111,6 +121,8 @@ pub fn Story.source(self) -> Text {
         :set(record, formula) => "set {record} = {formula.written()}\n"
         :let(variable, formula) => "let {variable} = {formula.written()}\n"
         :give_up(left, symbol, right) => "give up if {left.written()} {symbol} {right.written()}\n"
+        :contribute("add", record, formula) => "add {formula.written()} to {record}\n"
+        :contribute(verb, record, formula) => "{verb} {record} to {formula.written()}\n"
       })
     }
   }
@@ -150,13 +162,12 @@ pub fn Story.handed_on(self, job: Int, start: Int, end: Int) -> List<Text> {
 
 fn is_read_before_set(variable: Str, lines: [Line]) -> Bool {
   for line in lines {
-    match line {
-      :set(_, formula) | :let(_, formula) => if formula.mentions(variable) { return true }
-      :give_up(left, _, right) => if left.mentions(variable) or right.mentions(variable) {
-        return true
-      }
+    is_read = match line {
+      :set(_, formula) | :let(_, formula) | :contribute(_, _, formula) => formula.mentions(variable)
+      :give_up(left, _, right) => left.mentions(variable) or right.mentions(variable)
     }
 
+    if is_read { return true }
     if line is :let(name, _) and name == variable { return false }
   }
 
@@ -223,10 +234,27 @@ fn run_job(
         holds = if symbol == "!=" { sign != "=" } else { symbol.contains(sign) }
         if holds and may_give_up { return none }
       }
+      :contribute(verb, record, formula) => {
+        amount = world.number(formula)
+        world.records[record] = :number(match world.records.get(record) {
+          none => amount
+          some(:text(_)) => fail Stuck {}
+          some(:number(was)) => contributed(verb, was, amount)
+        })
+      }
     }
   }
 
   world.records
+}
+
+fn contributed(verb: Str, was: big.Integer, amount: big.Integer) -> big.Integer {
+  (smaller, larger) = if was.sub(amount).sign() < 0 { (was, amount) } else { (amount, was) }
+  match verb {
+    "raise" => larger
+    "lower" => smaller
+    else => was.add(amount)
+  }
 }
 
 // Returns -1, 0 or 1. Only values of one kind have an order.

@@ -18,6 +18,7 @@ pub spec fn scope_after(action: Action, scope: Kinds) -> Kinds {
     :set_record(record, value) => with_kind(scope, :record(record), value.kind_in(scope))
     :set_variable(variable, value) => with_kind(scope, :variable(variable), value.kind_in(scope))
     :give_up_if(_, _, _) => scope
+    :contribute(record, _, _) => with_kind(scope, :record(record), Kind.number)
   }
 }
 
@@ -31,6 +32,8 @@ pub spec fn is_typed(action: Action, scope: Kinds, settled: SpecMap<Text, Kind>)
     :set_variable(_, value) => value.kind_in(scope) is not none
     :give_up_if(left, _, right) =>
       left.kind_in(scope) is some(kind) and right.kind_in(scope) == kind
+    :contribute(record, _, value) =>
+      value.kind_in(scope) == Kind.number and settled.get(record) == Kind.number
   }
 }
 

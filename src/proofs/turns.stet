@@ -18,8 +18,9 @@ spec fn provides(
 // The step has given the name that it sets a value of its kind, and has left the others alone.
 spec fn has_run(step: Step, scope: Kinds, was: Changes, now: Changes) -> Bool {
   match step.action {
-    :set_record(record, value) => identical(now.variables, was.variables)
-      and is_set(record, value.kind_in(scope), was.records, now.records)
+    :set_record(record, value) | :contribute(record, _, value) => identical(
+      now.variables, was.variables,
+    ) and is_set(record, value.kind_in(scope), was.records, now.records)
     :set_variable(variable, value) => identical(now.records, was.records)
       and is_set(variable, value.kind_in(scope), was.variables, now.variables)
     :give_up_if(_, _, _) => identical(now, was)
