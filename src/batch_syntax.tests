@@ -42,6 +42,20 @@ test "a record that's written and then read still counts as written" {
   expect footprint(job.steps) == Map.of_pairs([("a", Mode.write), ("b", :read), ("c", :read)])
 }
 
+test "a record that's used in two ways, even by one step, counts as written" {
+  (steps, mode) = each(
+    ("add 1 to a\nadd b to a", Mode.contribute(:add)),
+    ("raise a to b", :contribute(:raise)),
+    ("lower a to b", :contribute(:lower)),
+    ("add a to a", :write),
+    ("set a = a + 1", :write),
+    ("add 1 to a\nlet x = a", :write),
+    ("let x = a\nlower a to x", :write),
+    ("raise a to 1\nlower a to 2\nraise a to 1", :write),
+  )
+  expect footprint(parse_batch("batch b\njob j\n{steps}").jobs[0].steps)["a"] == mode
+}
+
 test "each comparison is read as itself" {
   comparison = each(Comparison.all)
   step = parse_batch("batch b\njob j\ngive up if 1{comparison.symbol}2").jobs[0].steps[0]

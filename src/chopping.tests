@@ -88,3 +88,17 @@ test "the chopping is allowed, and would not be with one more cut" (seed: u32) {
     }
   }
 }
+
+test "fees that every payment adds to don't hold the letters together" {
+  (fee, letter_pieces) = each(("add 10 to fees", 1000), ("set fees = fees + 10", 10))
+  var source = "batch b\njob letters\n"
+  for n in 0..1000 {
+    source.add("set letter.{n} = \"You hold \{balance.{n}}.\"\n")
+  }
+
+  for n in 0..1000 by 10 {
+    source.add("job pay-{n}\nset balance.{n} = balance.{n} - 10\n{fee}\n")
+  }
+
+  expect shapes(source)[0].size == letter_pieces
+}

@@ -10,10 +10,15 @@ pub spec fn is_place(jobs: [Job], place: Place) -> Bool {
 }
 
 pub spec fn clash_on(a: Step, b: Step, record: Text) -> Bool {
-  a.touches(record) and b.touches(record) and (a.writes(record) or b.writes(record))
+  match (a.use_of(record), b.use_of(record)) {
+    (none, _) | (_, none) => false
+    (some(:read), some(:read)) => false
+    (some(:contribute(first)), some(:contribute(second))) => first != second
+    else => true
+  }
 }
 
-// Two steps of different jobs use one record, and at least one of them writes it.
+// Two steps of different jobs use one record, and don't both read, add to, raise or lower it.
 pub spec fn in_conflict(jobs: [Job], a: Place, b: Place) -> Bool {
   is_place(jobs, a) and is_place(jobs, b) and a.job != b.job and any record: Text {
     clash_on(jobs[a.job].steps[a.step], jobs[b.job].steps[b.step], record)

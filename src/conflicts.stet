@@ -1,13 +1,16 @@
-// Which steps of a batch conflict. Two do if they're in different jobs, use the same record, and at
-// least one of them writes it. The pairs aren't listed, since one busy record would make billions.
+// Which steps of a batch conflict. Two do if they're in different jobs, and use the same record in
+// ways that don't commute. The pairs aren't listed, since one busy record would make billions.
 import ./conflict_graph { Place, in_conflict, is_place }
 import ./jobs { Job, Mode, Step, footprint }
 
 // One step's use of one record.
 pub data Access { job: Size, step: Size, record: Size, mode: Mode }
 
-// `users` and `writers` are positions in the list of accesses, in order.
-type Record { name: Text, users: List<Size> = [], writers: List<Size> = [] }
+// `users` and `rivals` are positions in the list of accesses, in order.
+type Record { name: Text, users: List<Size> = [], sharings: List<Sharing> = [] }
+
+// A way other than writing that the record is used, and its users that use it in any other way.
+type Sharing { mode: Mode, rivals: List<Size> }
 
 // Steps are numbered across the whole batch, and accesses are in the order of their steps. Each
 // list of first positions has one more item, for its end.
@@ -19,16 +22,19 @@ pub type Conflicts {
 }
   claim @first_steps.size > 0 and @first_accesses.size > 0
 
-  // Each access is between the first and the last of its record's users, and of its writers if it's
-  // a write.
+  // Each access is between the first and the last of its record's users, and of the rivals of each
+  // mode that it doesn't commute with.
   claim every at, access in @accesses {
     access.record < @records.size
       and spans(@records[access.record].users, at, @accesses.size)
-      and (access.mode is :read or spans(@records[access.record].writers, at, @accesses.size))
+      and every sharing in @records[access.record].sharings {
+        access.mode.commutes_with(sharing.mode) or spans(sharing.rivals, at, @accesses.size)
+      }
   }
   claim every record in @records {
-    (every user in record.users { user < @accesses.size })
-      and every writer in record.writers { writer < @accesses.size }
+    (every user in record.users { user < @accesses.size }) and every sharing in record.sharings {
+      every rival in sharing.rivals { rival < @accesses.size }
+    }
   }
 
   claim every later in 0..@accesses.size {
@@ -40,7 +46,7 @@ spec fn spans(positions: [Size], at: Int, size: Int) -> Bool {
 }
 
 pub spec fn are_rivals(a: Access, b: Access) -> Bool {
-  a.job != b.job and a.record == b.record and (a.mode is :write or b.mode is :write)
+  a.job != b.job and a.record == b.record and not a.mode.commutes_with(b.mode)
 }
 
 pub spec fn Conflicts.step_at(self, place: Place) -> Int {
@@ -82,9 +88,7 @@ spec fn is_listed(
   step: Step,
 ) -> Bool {
   every name: Text {
-    if step.touches(name) {
-      has_access(accesses, numbers, job, number, name, step.writes(name))
-    }
+    if step.use_of(name) is some(mode) { has_access(accesses, numbers, job, number, name, mode) }
   }
 }
 
@@ -94,13 +98,13 @@ spec fn has_access(
   job: Int,
   step: Int,
   name: Text,
-  writes: Bool,
+  mode: Mode,
 ) -> Bool {
   any access in accesses {
     access.job == job
       and access.step == step
       and numbers.get(name) == access.record
-      and (access.mode is :write) == writes
+      and access.mode == mode
   }
 }
 
@@ -173,9 +177,7 @@ fn Conflicts.add_step(edit self, job: Size, modes: Map<Text, Mode>, edit numbers
   claim every access in @accesses { access.job <= job }
   claim (old @accesses).is_prefix_of(@accesses) and keeps_numbers(old numbers, numbers)
   claim @first_accesses.size == step + 2 and @first_steps == old @first_steps
-  claim every name, mode in modes {
-    has_access(@accesses, numbers, job, step, name, mode is :write)
-  }
+  claim every name, mode in modes { has_access(@accesses, numbers, job, step, name, mode) }
 
   for name, mode in modes {
     record = numbers.get_or_insert(name, @records.size)
@@ -191,8 +193,15 @@ fn Conflicts.add(edit self, access: Access) {
   claim @accesses == old @accesses + [access]
 
   edit record = @records[access.record]
+  if access.mode is not :write and not record.sharings.any(each => each.mode == access.mode) {
+    record.sharings.push(Sharing { mode: access.mode, rivals: record.users })
+  }
+
+  for edit sharing in record.sharings {
+    if not access.mode.commutes_with(sharing.mode) { sharing.rivals.push(@accesses.size) }
+  }
+
   record.users.push(@accesses.size)
-  if access.mode is :write { record.writers.push(@accesses.size) }
   @accesses.push(access)
 }
 
@@ -205,10 +214,9 @@ pub fn Conflicts.record_name(self, record: Size) -> Str { @records[record].name 
 
 // The positions of the accesses that conflict with this one, unless they're in the same job.
 pub fn Conflicts.rivals(self, access: Access) -> [Size] {
-  match access.mode {
-    :read => @records[access.record].writers
-    :write => @records[access.record].users
-  }
+  record = @records[access.record]
+  sharing = record.sharings.first_where(each => each.mode == access.mode) else return record.users
+  sharing.rivals
 }
 
 pub fn Conflicts.has_conflict(self, access: Access) -> Bool {

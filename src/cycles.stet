@@ -3,8 +3,9 @@
 // The graph has a node for each step, job and record. A step has an edge to its job, and to each
 // record on which it has a conflict. Going through a job's node is a same-job link. Going through a
 // record's stands for a chain of conflicts, since the steps that have a conflict on one record are
-// all connected by those. So two steps of a job are on a cycle that has both kinds of edge exactly
-// when their edges to the job are in the same block, or biconnected component.
+// all connected by those and by links, even without the links of any one job. So two steps of a job
+// are on a cycle that has both kinds of edge exactly when their edges to the job are in the same
+// block, or biconnected component.
 part proofs/blocks, proofs/detours
 
 import graph { Network }

@@ -9,12 +9,25 @@ fn is_tied_by(others: Str) -> Bool {
   groups[0] == groups[1]
 }
 
-test "a cycle needs a writer at each conflict, and may go through several jobs" {
+test "a cycle needs more than readers at each conflict, and may go through several jobs" {
   expect is_tied_by("job j\nset a = 1\nset b = 1")
   expect is_tied_by("job j\nset a = c\njob k\nset c = 1\nset b = 1")
   expect not is_tied_by("")
   expect not is_tied_by("job j\nlet x = a + b")
   expect not is_tied_by("job j\nset a = c\njob k\nset b = c")
+}
+
+test "two steps conflict unless both read, both add, both raise or both lower" {
+  uses = ["let x = @", "add 1 to @", "raise @ to 1", "lower @ to 1", "set @ = @ + 1", "add @ to @"]
+  (mine, theirs) = (each(0..uses.size), each(0..uses.size))
+  jobs = [uses[mine], uses[theirs]].map(use => use.replace("@", "a") + "\n" + use.replace("@", "b"))
+  groups = groups_in("batch b\njob j\n{jobs[0]}\njob k\n{jobs[1]}")[0]
+  expect (groups[0] != groups[1]) == (mine == theirs and mine < 4)
+}
+
+test "a job's reading of a total doesn't make its own additions conflict" {
+  groups = groups_in("batch b\njob j\nadd 1 to a\nadd 1 to a\nlet x = a\njob k\nadd 1 to a")[0]
+  expect Set.of(groups).size == 3
 }
 
 test "steps are grouped as a plain search would group them" (seed: u32) {

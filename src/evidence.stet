@@ -6,7 +6,7 @@ import ./conflicts { Access, Conflicts }
 import ./jobs { Mode }
 
 pub data Conflict { from: Access, to: Access }
-  where from.job != to.job, from.record == to.record, from.mode is :write or to.mode is :write
+  where from.job != to.job, from.record == to.record, not from.mode.commutes_with(to.mode)
 
 // Another job is reached as a whole, since its links join all of its steps. The links of the job
 // that's being explained can't be used, so each of its steps is a node.

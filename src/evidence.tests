@@ -30,7 +30,7 @@ fn expect_real(access: Access, conflicts: Conflicts, steps: [Part]) {
   record = conflicts.record_name(access.record)[1..].to_int() else panic("a sketch's record")
   move = steps[access.step].moves[0]
   expect steps[access.step].job == access.job
-  expect move.touches(record) and move.writes(record) == (access.mode is :write)
+  expect move.verb(record) == access.mode.verb()
 }
 
 test "a chain may go through a third step of the same job" {

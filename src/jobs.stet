@@ -37,17 +37,23 @@ pub fn Comparison.holds(self, order: Int) -> Bool {
   }
 }
 
-// A write may read the record too.
-pub table Mode | verb: Str {
-  read         | "reads"
-  write        | "writes"
+// The way that a step or a piece uses a record. A write covers every other way.
+pub type Mode = read | contribute(Contribution) | write
+
+pub fn Mode.verb(self) -> Str {
+  match self {
+    :read => "reads"
+    :contribute(:add) => "adds"
+    :contribute(:raise) => "raises"
+    :contribute(:lower) => "lowers"
+    :write => "writes"
+  }
 }
+
+// Whether two uses of a record do the same in either order.
+pub fn Mode.commutes_with(self, other: Mode) -> Bool { self == other and self is not :write }
 
 pub fn Step.may_give_up(self) -> Bool { @action is :give_up_if(_, _, _) }
-
-pub spec fn Step.writes(self, record: Text) -> Bool {
-  @action is :set_record(written, _) | :contribute(written, _, _) and written == record
-}
 
 pub spec fn Step.assigns(self, variable: Text) -> Bool {
   @action is :set_variable(assigned, _) and assigned == variable
@@ -62,28 +68,50 @@ pub spec fn Step.loads(self, name: Name) -> Bool {
 
 pub spec fn Step.reads(self, record: Text) -> Bool { @loads(:record(record)) }
 
-pub spec fn Step.touches(self, record: Text) -> Bool { @reads(record) or @writes(record) }
+// The one way that the step uses the record, or none if it doesn't name it.
+pub spec fn Step.use_of(self, record: Text) -> Mode? {
+  match @action {
+    :set_record(changed, _) if changed == record => Mode.write
+    :contribute(changed, contribution, _) if changed == record => if @reads(record) {
+      Mode.write
+    } else {
+      Mode.contribute(contribution)
+    }
+    else => if @reads(record) { Mode.read } else { none }
+  }
+}
 
-// Returns each record that these steps use, and whether any of them writes it.
+pub spec fn Step.touches(self, record: Text) -> Bool { @use_of(record) is not none }
+
+// Returns each record that these steps use, and how. One that they use in two ways is written.
 pub fn footprint(steps: [Step]) -> Map<Text, Mode> {
   claim every record: Text {
     result.has(record) == any step in steps { step.touches(record) }
   }
 
-  claim every record: Text {
-    (result.get(record) == :write) == any step in steps { step.writes(record) }
+  claim every record: Text, mode: Mode {
+    if result.has(record) and mode is not :write {
+      (result.get(record) == mode)
+        == every step in steps { not step.touches(record) or step.use_of(record) == mode }
+    }
   }
 
   var modes = Map<Text, Mode>()
   for step in steps {
-    for record in step.records_read() {
-      if not modes.has(record) { modes[record] = :read }
+    for record in step.records_read() { add_use(edit modes, record, :read) }
+    match step.action {
+      :set_record(record, _) => add_use(edit modes, record, :write)
+      :contribute(record, contribution, _) => add_use(edit modes, record, :contribute(contribution))
+      :set_variable(_, _) | :give_up_if(_, _, _) => {}
     }
-
-    if step.action is :set_record(record, _) | :contribute(record, _, _) { modes[record] = :write }
   }
 
   modes
+}
+
+fn add_use(edit modes: Map<Text, Mode>, record: Text, mode: Mode) {
+  edit so_far = modes.get_or_insert(record, mode)
+  if so_far != mode { so_far = :write }
 }
 
 fn Step.records_read(self) -> List<Text> {

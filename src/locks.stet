@@ -116,8 +116,8 @@ fn try_grant(request: Request, edit readers: Set<Size>, edit writer: Size?) -> B
   if writer is not none { return false }
   match request.mode {
     :read => readers.add(request.job)
-    :write if readers.is_empty() => writer = request.job
-    :write => return false
+    :write | :contribute(_) if readers.is_empty() => writer = request.job
+    :write | :contribute(_) => return false
   }
 
   true

@@ -85,7 +85,7 @@ fn Subject.describe_cycle(self, first: Size, last: Size) -> Text {
 }
 
 fn Subject.use(self, access: Access) -> Text {
-  "{@jobs[access.job].name} line {@line_of(access)} {access.mode.verb}"
+  "{@jobs[access.job].name} line {@line_of(access)} {access.mode.verb()}"
 }
 
 fn Subject.line_of(self, access: Access) -> Int {

@@ -27,8 +27,8 @@ fn numbers_in(text: Str) -> List<Int> {
 fn expect_true_use(use: Str, record: Int, steps: Map<Int, Listed>) {
   line = numbers_in(use)[0]
   step = steps[line]
-  expect step.move.touches(record)
-  expect use == "{step.job} line {line} {if step.move.writes(record) { "writes" } else { "reads" }}"
+  verb = step.move.verb(record) else panic("the step uses the record")
+  expect use == "{step.job} line {line} {verb}"
 }
 
 // Returns the two lines that a conflict or a link joins.
@@ -38,7 +38,8 @@ fn checked_edge(edge: Str, steps: Map<Int, Listed>) -> (Int, Int) {
     (name, some(uses)) = conflict.cut_text(": ") else panic("a conflict has a colon")
     record = name.to_int() else panic("a sketch's record")
     for use in uses.split_text(", ") { expect_true_use(use, record, steps) }
-    expect steps[from].job != steps[to].job and uses.contains("writes")
+    expect steps[from].job != steps[to].job
+    expect steps[from].move.clashes_with(steps[to].move, record)
   } else {
     expect edge == "same job: {steps[from].job} lines {from} and {to}"
     expect from != to and steps[from].job == steps[to].job

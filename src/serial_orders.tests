@@ -14,8 +14,7 @@ pub fn serial_order(jobs: [ChoppedJob], ended: [Int]) -> List<Int> {
   for later in 0..ended.size {
     for earlier in 0..later {
       has_conflict = uses[later].any(
-        (record, mode) => uses[earlier].get(record) is some(other)
-          and (mode is :write or other is :write)
+        (record, mode) => uses[earlier].get(record) is some(other) and not mode.commutes_with(other)
       )
       if has_conflict and ended[earlier] != ended[later] {
         earlier_jobs[ended[later]].add(ended[earlier])

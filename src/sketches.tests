@@ -8,6 +8,10 @@ pub type Move =
   | put(record: Int)   // Overwrites the record without reading it.
   | mix(from: Int, to: Int)
   | quit_if_even(record: Int)
+  | give(way: Way, record: Int)  // Adds, raises or lowers by an amount that the variable decides.
+  | pour(way: Way, from: Int, to: Int)  // The same, by a record, which may be the one that changes.
+
+pub type Way = add | raise | lower
 
 pub data Sketch { record_count: Int, jobs: List<List<Move>> }
 
@@ -17,10 +21,16 @@ pub fn Sketch.from_seed(seed: u32, max_jobs: Int, max_steps: Int) -> Sketch {
   var rng = random.new(seed), jobs = List<List<Move>>()
   job_count = rng.between(2, max_jobs)
   record_count = rng.between(2, job_count * max_steps)
+
+  // Some batches have no contributions, and others little else, mostly of one kind for each record.
+  giving = [0.0, 0.3, 0.7][rng.below(3)]
   for _ in 0..job_count {
     jobs.push(List.filled_by(rng.between(1, max_steps), _ => {
       record = rng.below(record_count)
+      way = Way.all[if rng.chance(0.2) { rng.below(3) } else { record % 3 }]
       match rng.below(10) {
+        0..=1 if rng.chance(giving) => Move.pour(way, rng.below(record_count), record)
+        _ if rng.chance(giving) => Move.give(way, record)
         0..=3 => Move.look(record)
         4..=6 => Move.put(record)
         7..=8 => Move.mix(rng.below(record_count), record)
@@ -44,6 +54,8 @@ pub fn Sketch.source(self) -> Text {
         :put(r) => "set r{r} = {variable} + {index}\n"
         :mix(from, to) => "set r{to} = r{to} * 5 + r{from} + {variable}\n"
         :quit_if_even(r) => "give up if r{r} / 2 * 2 == r{r}\n"
+        :give(way, r) => way.written(r, "{variable} - {100 + index}")
+        :pour(way, from, to) => way.written(to, "r{from} * 2 - 1")
       })
     }
   }
@@ -51,15 +63,32 @@ pub fn Sketch.source(self) -> Text {
   source
 }
 
-pub fn Move.writes(self, record: Int) -> Bool {
-  self is :put(written) | :mix(_, written) and written == record
+fn Way.written(self, record: Int, value: Str) -> Text {
+  if self is :add { "add {value} to r{record}\n" } else { "{@name} r{record} to {value}\n" }
 }
 
-pub fn Move.touches(self, record: Int) -> Bool {
+fn Way.after(self, was: Int, value: Int) -> Int {
   match self {
-    :look(r) | :put(r) | :quit_if_even(r) => r == record
-    :mix(from, to) => from == record or to == record
+    :add => was + value
+    :raise => max(was, value)
+    :lower => min(was, value)
   }
+}
+
+// The word for how the move uses the record, if it does.
+pub fn Move.verb(self, record: Int) -> Text? {
+  match self {
+    :put(r) | :mix(_, r) if r == record => "writes"
+    :pour(_, from, to) if from == record and to == record => "writes"
+    :give(way, r) | :pour(way, _, r) if r == record => "{way.name}s"
+    :look(r) | :quit_if_even(r) | :mix(r, _) | :pour(_, r, _) if r == record => "reads"
+    else => none
+  }
+}
+
+pub fn Move.clashes_with(self, other: Move, record: Int) -> Bool {
+  (some(mine), some(theirs)) = (@verb(record), other.verb(record)) else return false
+  mine != theirs or mine == "writes"
 }
 
 // Some consecutive moves of one job.
@@ -77,9 +106,7 @@ pub fn Sketch.single_moves(self) -> List<Part> {
 fn Sketch.conflict(self, a: Part, b: Part) -> Bool {
   a.job != b.job and any r in 0..@record_count {
     any x in a.moves {
-      any y in b.moves {
-        (x.writes(r) and y.touches(r)) or (y.writes(r) and x.touches(r))
-      }
+      any y in b.moves { x.clashes_with(y, r) }
     }
   }
 }
@@ -133,6 +160,8 @@ fn Sketch.run_whole(self, job: Int, before: [Int]) -> List<Int>? {
       :put(r) => records[r] = variable + index
       :mix(from, to) => records[to] = records[to] * 5 + records[from] + variable
       :quit_if_even(r) => if records[r] % 2 == 0 { return none }
+      :give(way, r) => records[r] = way.after(records[r], variable - 100 - index)
+      :pour(way, from, to) => records[to] = way.after(records[to], records[from] * 2 - 1)
     }
   }
 
