@@ -15,7 +15,8 @@ import ./scratch { Scratch, is_needed, is_scratch_of, scratch_variables }
 import ./typing { Typing, is_typed, scope_after, scope_at }
 import ./values { Kind, Value }
 
-// A piece that has asked for its locks.
+// A piece that has asked for its locks. Others may commit to a record that it only contributes to,
+// so for such a record `changes` has just its own part, until `settle` combines the two.
 type Attempt {
   needs: Map<Text, Mode>,
   locks_missing: Int,
@@ -187,7 +188,12 @@ fn Scheduler.run_next_step(edit self, job: Size, piece: Size, edit ledger: Ledge
   spec finished = attempt
   drop_scratch(edit attempt.changes, piece, @scratch[job])
   Attempt { needs, changes, .. } = @attempts.swap_remove(job) else panic("it has just run")
-  ending: Ending = if gives_up { :gave_up(line) } else { :committed(changes) }
+  ending: Ending = if gives_up {
+    :gave_up(line)
+  } else {
+    :committed(settle(changes, needs, ledger.records))
+  }
+
   end = PieceEnd { job, piece, ending }
   ledger.end_piece(end) catch _ { panic("a job only attempts its next piece") }
   prove every typing: Typing {
@@ -206,6 +212,18 @@ fn Scheduler.run_next_step(edit self, job: Size, piece: Size, edit ledger: Ledge
 
   if not ledger.open_jobs()[job].is_over() { @ready.push_back(job) }
   :ran(line, end)
+}
+
+// Applies a piece's parts to the records as they are at its commit. So the ledger and the log only
+// get whole values, and replaying one can't count a contribution again.
+fn settle(take changes: Changes, needs: Map<Text, Mode>, records: Map<Text, Value>) -> Changes {
+  for record, mode in needs {
+    if mode is :contribute(contribution) and changes.records.get(record) is some(part) {
+      changes.records[record] = contribution.apply(records.get(record), part) else fail Stuck {}
+    }
+  }
+
+  changes
 }
 
 fn drop_scratch(edit changes: Changes, piece: Size, scratch: Scratch) {
@@ -255,8 +273,9 @@ fn View.run(self, step: Step, edit changes: Changes) -> Bool {
       changes.records[record] = @evaluate(value, changes)
     }
     :contribute(record, contribution, value) => {
-      @check_lock(record, :write)
-      so_far = changes.records.get(record) else @records.get(record)
+      @check_lock(record, :contribute(contribution))
+      is_alone = @locks[record].allows(@job, :write)
+      so_far = changes.records.get(record) else if is_alone { @records.get(record) } else { none }
       changes.records[record] = contribution.apply(so_far, @evaluate(value, changes))
         else fail Stuck {}
     }

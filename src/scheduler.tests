@@ -58,14 +58,14 @@ fn run_at_random(sketch: Sketch, jobs: [ChoppedJob], edit rng: Rng) -> Outcome {
   Outcome { records, gave_up }
 }
 
-// No running piece writes a record that another one uses.
+// Running pieces only share a record if they all use it in one way, other than writing.
 fn Scheduler.running_pieces_agree(self) -> Bool {
   running = @attempts.values().filter(attempt => attempt.locks_missing == 0)
-  running.all(
-    attempt => attempt.needs.all(
-      (record, mode) => mode is :read or running.count(other => other.needs.has(record)) == 1
-    )
-  )
+  running.all(attempt => attempt.needs.all((record, mode) => if mode is :write {
+    running.count(other => other.needs.has(record)) == 1
+  } else {
+    running.all(other => not other.needs.has(record) or other.needs[record] == mode)
+  }))
 }
 
 test "any interleaving, with any kills, equals a one-at-a-time run of the whole jobs" (seed: u32) {
@@ -201,4 +201,50 @@ test "a contribution creates its record or changes it, and its job sees that" {
   _ = run(edit ledger, "batch b\njob j\n{steps}\nset seen = x\n{ending}")
   expect ledger.records["x"].plain_text() == expected
   expect ledger.records["seen"].plain_text() == expected
+}
+
+test "pieces that contribute alike never wait, and one that gives up takes only its own part away" {
+  jobs = List.filled_by(5, n => """
+    job j{n}
+      add {n + 1} to sum
+      raise high to {n}
+      lower low to {-n}
+      add 100 to sum
+      give up if {n} == 4
+
+    """)
+  (opening, expected) =
+    each(("", "410 3 -3"), ("job j\nset sum = 1000\nset high = 9\nset low = 9", "1410 9 -3"))
+  var ledger = Ledger()
+  _ = run(edit ledger, "batch a\n{opening}")
+  turns = run(edit ledger, "batch b\n" + jobs.join(""))
+  expect turns[..5].all(turn => turn.event == :asked_for_locks([]))
+  expect ["sum", "high", "low"].map(name => ledger.records[name].plain_text()).join(" ") == expected
+}
+
+test "generated batches have pieces that contribute to one record at the same time" {
+  var overlapping = 0
+  for seed in u32(0)..50 {
+    story = Story.from_seed(seed, max_jobs: 24, max_steps: 10)
+    var ledger = Ledger()
+    _ = run(edit ledger, story.opening_source())
+    begin(edit ledger, "story", chop_all(parse_batch(story.source()).jobs))
+    var scheduler = Scheduler(ledger)
+    while not scheduler.is_done() and not scheduler.shares_a_total() {
+      _ = scheduler.take_turn(edit ledger)
+    }
+
+    if not scheduler.is_done() { overlapping += 1 }
+  }
+
+  expect overlapping > 10
+}
+
+fn Scheduler.shares_a_total(self) -> Bool {
+  totals = @attempts.values()
+    .filter(attempt => attempt.locks_missing == 0)
+    .flat_map(
+      attempt => attempt.needs.keys().filter(record => attempt.needs[record] is :contribute(_))
+    )
+  Set.of(totals).size < totals.size
 }

@@ -76,3 +76,108 @@ test "a cycle through different uses is explained in their words" with scenarios
     """
   expect_plan(jobs, plan)
 }
+
+const wednesday = """
+  batch wednesday
+  job ann
+    add 30 to fees
+    raise high to -30
+    lower low to 30
+  job bob
+    add -5 to fees
+    raise high to -5
+    lower low to 45
+    set note = "sent"
+  job cyd
+    add 1000 to fees
+    add 1 to bounced
+    give up if 1 == 1
+  """
+
+const wednesday_summary = """
+  batch wednesday finished: 2 jobs done, 1 gave up, 7 pieces committed
+    job cyd gave up at line 14
+  """
+
+const wednesday_records = """
+  fees = 25
+  high = -5
+  low = 30
+  note = "sent"
+  """
+
+test "pieces share their totals, and each contribution counts once after a stop" with scenarios {
+  trace = """
+    ann piece 1 begins
+    bob piece 1 begins
+    cyd piece 1 begins
+    ann piece 1 runs line 3 and commits
+    bob piece 1 runs line 7 and commits
+    cyd piece 1 runs line 12
+    ann piece 2 begins
+    bob piece 2 begins
+    cyd piece 1 runs line 13
+    ann piece 2 runs line 4 and commits
+    batch wednesday is unfinished: 0 jobs done, 0 gave up, 3 left, 3 pieces committed
+    """
+  with_tool(() => {
+    write_file("wednesday", wednesday)
+    stopped = run_command("run db wednesday --trace --stop-after 3")
+    expect stopped.exit_code == 4 and stopped.stdout == trace + "\n"
+
+    // Bob's raise and Cyd's additions were under way, but hadn't committed.
+    expect run_command("show db --partial") == printed("fees = 25\nhigh = -30")
+    expect run_command("resume db") == printed(wednesday_summary)
+    expect run_command("show db") == printed(wednesday_records)
+  })
+}
+
+fn after_wednesday(jobs: Str, scene: fn()) {
+  with_tool(() => {
+    write_file("wednesday", wednesday)
+    expect run_command("run db wednesday").exit_code == 0
+    write_file("jobs", jobs)
+    scene()
+  })
+}
+
+test "a batch that adds to a text is refused whole" with scenarios {
+  after_wednesday("batch bad\njob a\n  add 1 to fees\n  add 1 to note\n", () => {
+    expect run_command("run db jobs")
+      == CommandResult { exit_code: 1, stderr: "chop: line 4: note has to stay a text\n" }
+    expect run_command("show db") == printed(wednesday_records)
+  })
+}
+
+test "a variable in the place of a record is refused by `plan` and by `run`" with scenarios {
+  after_wednesday("batch bad\njob a\nlet fees = 1\nadd 1 to fees", () => {
+    stderr = "chop: line 4: column 10: fees is a variable, so use `let`\n"
+    expect run_command(each("plan jobs", "run db jobs")) == CommandResult { exit_code: 1, stderr }
+  })
+}
+
+test "a piece that adds to a total and reads it has it alone" with scenarios {
+  jobs = """
+    batch thursday
+    job dee
+      add 10 to fees
+      give up if fees > 40
+    job eve
+      add 10 to fees
+      give up if fees > 40
+    """
+  trace = """
+    dee piece 1 begins
+    eve piece 1 waits for fees
+    dee piece 1 runs line 3
+    dee piece 1 runs line 4 and commits
+    eve piece 1 runs line 6
+    eve piece 1 gives up at line 7
+    batch thursday finished: 1 job done, 1 gave up, 1 piece committed
+      job eve gave up at line 7
+    """
+  after_wednesday(jobs, () => {
+    expect run_command("run db jobs --trace") == printed(trace)
+    expect run_command("show db fees") == printed("35")
+  })
+}
