@@ -1,5 +1,5 @@
 // These tests run the real main on jobs that add to, raise and lower shared records.
-import server/scenarios { CommandResult, run_command, write_file }
+import server/scenarios { CommandResult, power_loss, run_command, write_file }
 import ./main
 
 fn with_tool(scene: fn()) { scenarios.run(main.main, autostart: false, scene) }
@@ -179,5 +179,45 @@ test "a piece that adds to a total and reads it has it alone" with scenarios {
   after_wednesday(jobs, () => {
     expect run_command("run db jobs --trace") == printed(trace)
     expect run_command("show db fees") == printed("35")
+  })
+}
+
+// Each addition has its own digit of `fees`, so one that's lost or repeated shows there. The audit
+// has to see each payer's two figures together, or neither.
+const payments = """
+  batch payments
+  job ann
+    add 1 to fees
+    add 10 to fees
+    raise high to 7
+  job bob
+    add 100 to fees
+    raise high to 9
+    lower low to 3
+  job quit
+    add 1000 to fees
+    lower low to 1
+    add 1 to bounced
+    give up if 1 == 1
+  job cyd
+    add 10000 to fees
+    add 2 to paid
+    add 2 to owed
+  job audit
+    add 0 to paid
+    add 0 to owed
+    let seen = paid
+    set gap = owed - seen
+  """
+
+test "whatever fails, each contribution counts exactly once" with scenarios {
+  with_tool(() => {
+    write_file("payments", payments)
+    command = "run db payments --sync-every {each(1, 4)}"
+    _ = simulate(() => [run_command("{command} --stop-after 4"), run_command(command)])
+    expect run_command(command).exit_code == 0
+    power_loss()
+    expect run_command("show db")
+      == printed("fees = 10111\ngap = 0\nhigh = 9\nlow = 3\nowed = 2\npaid = 2")
   })
 }
