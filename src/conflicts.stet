@@ -197,12 +197,21 @@ fn Conflicts.add(edit self, access: Access) {
     record.sharings.push(Sharing { mode: access.mode, rivals: record.users })
   }
 
-  for edit sharing in record.sharings {
-    if not access.mode.commutes_with(sharing.mode) { sharing.rivals.push(@accesses.size) }
-  }
-
+  add_rival(edit record.sharings, @accesses.size, access.mode)
   record.users.push(@accesses.size)
   @accesses.push(access)
+}
+
+fn add_rival(edit sharings: [Sharing], position: Size, mode: Mode) {
+  claim every at, was in old sharings {
+    sharings[at].mode == was.mode
+      and sharings[at].rivals
+        == if mode.commutes_with(was.mode) { was.rivals[..] } else { was.rivals + [position] }
+  }
+
+  for edit sharing in sharings {
+    if not mode.commutes_with(sharing.mode) { sharing.rivals.push(position) }
+  }
 }
 
 pub fn Conflicts.job_count(self) -> Size { @first_steps.size - 1 }

@@ -97,16 +97,53 @@ pub fn footprint(steps: [Step]) -> Map<Text, Mode> {
   }
 
   var modes = Map<Text, Mode>()
-  for step in steps {
-    for record in step.records_read() { add_use(edit modes, record, :read) }
-    match step.action {
-      :set_record(record, _) => add_use(edit modes, record, :write)
-      :contribute(record, contribution, _) => add_use(edit modes, record, :contribute(contribution))
-      :set_variable(_, _) | :give_up_if(_, _, _) => {}
+  for done, step in steps {
+    invariant every record: Text {
+      modes.has(record) == any earlier in 0..done { steps[earlier].touches(record) }
     }
+
+    invariant every record: Text, mode: Mode {
+      if modes.has(record) and mode is not :write {
+        (modes.get(record) == mode) == every earlier in 0..done {
+          not steps[earlier].touches(record) or steps[earlier].use_of(record) == mode
+        }
+      }
+    }
+
+    add_uses(edit modes, step)
   }
 
   modes
+}
+
+spec fn merged(so_far: Mode?, next: Mode?) -> Mode? {
+  if so_far is none { next } else if next is none or next == so_far { so_far } else { Mode.write }
+}
+
+fn add_uses(edit modes: Map<Text, Mode>, step: Step) {
+  claim every record: Text {
+    modes.get(record) == merged((old modes).get(record), step.use_of(record))
+  }
+
+  reads = step.records_read()
+  for done, name in reads {
+    invariant every record: Text {
+      modes.get(record)
+        == if reads[..done].has(record) {
+          merged((old modes).get(record), Mode.read)
+        } else {
+          (old modes).get(record)
+        }
+    }
+
+    add_use(edit modes, name, :read)
+  }
+
+  match step.action {
+    :set_record(record, _) => add_use(edit modes, record, :write)
+    :contribute(record, contribution, _) => add_use(edit modes, record, :contribute(contribution))
+    :set_variable(_, _) | :give_up_if(_, _, _) => {}
+  }
 }
 
 fn add_use(edit modes: Map<Text, Mode>, record: Text, mode: Mode) {

@@ -6,7 +6,7 @@
 // hadn't ended.
 part proofs/turns
 
-import ./chopping { piece_is_in_place }
+import ./chopping { ChoppedJob, piece_is_in_place }
 import ./expressions { Expression, Kinds, Name, Stuck }
 import ./jobs { Mode, Step, footprint }
 import ./ledger { Changes, Ending, Ledger, PieceEnd, Progress, has_advanced, is_overlay }
@@ -83,7 +83,9 @@ spec fn Scheduler.knows_scratch(self, ledger: Ledger) -> Bool {
 }
 
 spec fn Attempt.fits(self, progress: Progress, records: Map<Text, Value>, typing: Typing) -> Bool {
-  typing.allows(@changes.records) and is_supplied(progress, @steps_done, @changes, records, typing)
+  typing.allows(@changes.records)
+    and is_supplied(progress, @steps_done, @changes, records, typing)
+    and shares_only_numbers(@needs, typing)
 }
 
 pub fn Scheduler.new(ledger: Ledger) -> Scheduler {
@@ -118,7 +120,14 @@ pub fn Scheduler.take_turn(edit self, edit ledger: Ledger) -> Turn {
   event = if @attempts.has(job) {
     @run_next_step(job, piece, edit ledger)
   } else {
-    @ask_for_locks(job, ledger.open_jobs()[job].job.pieces[piece])
+    steps = ledger.open_jobs()[job].job.pieces[piece]
+    prove every typing: Typing {
+      if (old self).is_typed(ledger, typing) { contributes_to_numbers(steps, typing) }
+    } by {
+      totals_are_numbers(ledger.open_jobs()[job].job, piece, typing)
+    }
+
+    @ask_for_locks(job, steps)
   }
 
   Turn { job, piece, event }
@@ -128,6 +137,10 @@ fn Scheduler.ask_for_locks(edit self, job: Size, steps: [Step]) -> Event {
   claim @attempts.get(job) is some(attempt)
     and attempt.steps_done == 0
     and identical(attempt.changes, Changes {})
+  claim every typing: Typing {
+    if contributes_to_numbers(steps, typing) { shares_only_numbers(@attempts[job].needs, typing) }
+  }
+
   claim every other, attempt in @attempts {
     other == job or identical((old @attempts).get(other), some(attempt))
   }
@@ -217,7 +230,28 @@ fn Scheduler.run_next_step(edit self, job: Size, piece: Size, edit ledger: Ledge
 // Applies a piece's parts to the records as they are at its commit. So the ledger and the log only
 // get whole values, and replaying one can't count a contribution again.
 fn settle(take changes: Changes, needs: Map<Text, Mode>, records: Map<Text, Value>) -> Changes {
+  // Each part is applied once, to what others have left, and all else is committed as it is.
+  claim if succeeds { is_settled(result, old changes, needs, records) }
+  claim if succeeds { has_same_kinds((old changes).records, result.records) }
+  claim every typing: Typing {
+    if typing.allows(records)
+        and typing.allows((old changes).records)
+        and shares_only_numbers(needs, typing) {
+      succeeds
+    }
+  }
+
   for record, mode in needs {
+    invariant identical(changes.variables, (old changes).variables)
+    invariant every name: Text {
+      changes.records.get(name)
+        == if _rest.has(name) {
+          (old changes).records.get(name)
+        } else {
+          settled_value(name, old changes, needs, records)
+        }
+    }
+
     if mode is :contribute(contribution) and changes.records.get(record) is some(part) {
       changes.records[record] = contribution.apply(records.get(record), part) else fail Stuck {}
     }
@@ -226,8 +260,31 @@ fn settle(take changes: Changes, needs: Map<Text, Mode>, records: Map<Text, Valu
   changes
 }
 
+spec fn is_settled(
+  now: Changes,
+  was: Changes,
+  needs: Map<Text, Mode>,
+  records: Map<Text, Value>,
+) -> Bool {
+  identical(now.variables, was.variables) and every record: Text {
+    now.records.get(record) == settled_value(record, was, needs, records)
+  }
+}
+
+spec fn settled_value(
+  record: Text,
+  changes: Changes,
+  needs: Map<Text, Mode>,
+  records: Map<Text, Value>,
+) -> Value? {
+  value = try changes.records.get(record)
+  some(:contribute(contribution)) = needs.get(record) else return value
+  contribution.apply(records.get(record), value)
+}
+
 fn drop_scratch(edit changes: Changes, piece: Size, scratch: Scratch) {
   claim only_drops_scratch(old changes, changes, piece, scratch)
+  claim identical(changes.records, (old changes).records)
 
   changes.variables.retain((variable, _) => not scratch.has((piece, copy variable)))
 }
@@ -257,6 +314,8 @@ fn View.run(self, step: Step, edit changes: Changes) -> Bool {
   claim if succeeds and result { step.may_give_up() and identical(changes, old changes) }
   claim every typing: Typing, scope: Kinds {
     if is_typed(step.action, scope, typing.settled)
+        and typing.allows(@records)
+        and typing.allows((old changes).records)
         and provides(scope, step, old changes, @progress.variables, @records) {
       succeeds and has_run(step, scope, old changes, changes)
     }

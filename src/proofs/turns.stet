@@ -32,6 +32,29 @@ spec fn is_set(name: Text, kind: Kind?, was: Map<Text, Value>, now: Map<Text, Va
     and every other: Text { other == name or now.get(other) == was.get(other) }
 }
 
+spec fn shares_only_numbers(needs: Map<Text, Mode>, typing: Typing) -> Bool {
+  every record, mode in needs {
+    if mode is :contribute(_) { typing.settled.get(record) == Kind.number }
+  }
+}
+
+spec fn contributes_to_numbers(steps: [Step], typing: Typing) -> Bool {
+  every step in steps {
+    if step.action is :contribute(record, _, _) { typing.settled.get(record) == Kind.number }
+  }
+}
+
+proof fn totals_are_numbers(job: ChoppedJob, piece: Int, typing: Typing) {
+  require 0 <= piece < job.pieces.size, typing.admits(job.steps(), job.steps().size)
+  claim contributes_to_numbers(job.pieces[piece], typing)
+
+  prove every index, step in job.pieces[piece] {
+    if step.action is :contribute(record, _, _) { typing.settled.get(record) == Kind.number }
+  } by {
+    piece_is_in_place(job, piece, index)
+  }
+}
+
 proof fn next_step_is_typed(
   progress: Progress,
   attempt: Attempt,
@@ -64,6 +87,7 @@ proof fn step_keeps_types(
   require progress.pieces_done < progress.job.pieces.size, was.steps_done < piece.size
   require is_typed(piece[was.steps_done].action, scope, typing.settled)
   require was.fits(progress, records, typing), now.steps_done == was.steps_done + 1
+  require identical(now.needs, was.needs)
   require has_run(piece[was.steps_done], scope, was.changes, now.changes)
 
   claim now.fits(progress, records, typing)
@@ -80,9 +104,13 @@ proof fn step_keeps_types(
 }
 
 spec fn only_drops_scratch(was: Changes, now: Changes, piece: Size, scratch: Scratch) -> Bool {
-  identical(now.records, was.records) and every variable: Text {
+  every variable: Text {
     scratch.has((piece, variable)) or now.variables.get(variable) == was.variables.get(variable)
   }
+}
+
+spec fn has_same_kinds(was: Map<Text, Value>, now: Map<Text, Value>) -> Bool {
+  every record: Text { now.get(record)?.kind() == was.get(record)?.kind() }
 }
 
 // The attempts differ at most in the locks that they have.
@@ -91,6 +119,7 @@ spec fn has_same_work(was: Map<Size, Attempt>, now: Map<Size, Attempt>) -> Bool 
     was.get(job) is some(earlier)
       and earlier.steps_done == attempt.steps_done
       and identical(earlier.changes, attempt.changes)
+      and identical(earlier.needs, attempt.needs)
   }
 }
 
@@ -135,6 +164,7 @@ proof fn ending_keeps_types(
       end.piece,
       rest.scratch[end.job],
     )
+      and has_same_kinds(attempt.changes.records, changes.records)
       and attempt.steps_done == progress.job.pieces[end.piece].size
       and is_overlay(now.records, changes.records, was.records)
   }
