@@ -242,7 +242,6 @@ fn settle(take changes: Changes, needs: Map<Text, Mode>, records: Map<Text, Valu
   }
 
   for record, mode in needs {
-    invariant identical(changes.variables, (old changes).variables)
     invariant every name: Text {
       changes.records.get(name)
         == if _rest.has(name) {

@@ -47,12 +47,6 @@ spec fn contributes_to_numbers(steps: [Step], typing: Typing) -> Bool {
 proof fn totals_are_numbers(job: ChoppedJob, piece: Int, typing: Typing) {
   require 0 <= piece < job.pieces.size, typing.admits(job.steps(), job.steps().size)
   claim contributes_to_numbers(job.pieces[piece], typing)
-
-  prove every index, step in job.pieces[piece] {
-    if step.action is :contribute(record, _, _) { typing.settled.get(record) == Kind.number }
-  } by {
-    piece_is_in_place(job, piece, index)
-  }
 }
 
 proof fn next_step_is_typed(
