@@ -54,9 +54,53 @@ records that a step reads and writes are the ones that it names.
   above zero that's written in digits, and division rounds toward zero.
 - A text may hold `{name}`, and the escapes `\n`, `\"`, `\\` and `\{`.
 - `==`, `!=`, `<`, `<=`, `>` and `>=` compare two numbers, or two texts by their bytes.
-- A job may only read a record that's in the store already, or that it has set itself. A record
-  stays a number or stays a text. `run` refuses a batch that breaks these rules before any of it
-  runs, so `give up` is the only place where a job can stop.
+- A job may only read a record that's in the store already, or that it has changed itself. A
+  record stays a number or stays a text. `run` refuses a batch that breaks these rules before any of
+  it runs, so `give up` is the only place where a job can stop.
+
+## Shared totals, highs and lows
+
+When many jobs keep up one figure, such as the fees taken or the largest payment, use these steps
+in place of `set`:
+
+    add VALUE to RECORD        # adds the value, which may be negative
+    raise RECORD to VALUE      # keeps the larger of the two
+    lower RECORD to VALUE      # keeps the smaller
+
+Nobody can tell in which order fees were added, so jobs that all add to a record don't conflict on
+it, and their pieces don't wait for each other. The same goes for jobs that all raise it, or all
+lower it. This is examples/fees.jobs:
+
+    batch fees
+
+    job letters
+      set letter.ann = "You hold {balance.ann}."
+      set letter.bob = "You hold {balance.bob}."
+
+    job pay-ann
+      set balance.ann = balance.ann - 32
+      add 2 to fees
+      raise largest to 30
+
+    job pay-bob
+      set balance.bob = balance.bob - 11
+      add 1 to fees
+      raise largest to 10
+
+Every step there is a piece of its own. With `set fees = fees + 2` and `set fees = fees + 1`, a
+cycle would run through both payments, and the letters would be one piece. A `set` always writes,
+whatever its expression.
+
+- VALUE is any expression that gives a number. RECORD can't be a variable, a text in the store, or
+  a record that the batch makes a text.
+- A record that doesn't exist is created with the value. The job may then read it, and sees its own
+  changes. Other jobs can read it from the next batch on.
+- A job that gives up contributes nothing, and what the others contributed stays.
+- Different uses still conflict, as when one job adds to a record and another reads or raises it.
+  So a report that reads `fees` can hold the payments together again. If it needn't run beside
+  them, put it in the next batch.
+- A step whose VALUE reads its own RECORD, as in `add fees to fees`, writes it. A piece that uses a
+  record in two ways, as by adding to it and then checking it in a `give up if`, has it alone.
 
 ## What's proved, and what's tested
 
@@ -76,6 +120,10 @@ Proved, with where each proof stops:
   tested. A value can still outgrow memory.
 - No variable is dropped at a commit while a later step still reads its value. That the others are
   dropped is only tested.
+- `add`, `raise` and `lower` give the exact sum, larger or smaller, or the value itself for a new
+  record. Two of one kind give the same in either order, or if they're combined first. A commit
+  applies the piece's part once, to the record as it is then. That the part is just what the piece's
+  steps contributed is only tested.
 - Joining two texts gives the bytes of one and then the other, though long ones share their memory.
   Comparing and saving them are only tested.
 - The ledger, which is the store's state in memory, accepts a job's next piece and no other, so no
@@ -84,9 +132,10 @@ Proved, with where each proof stops:
 - The ledger only finishes a batch when each job has given up or committed all of its pieces. It
   doesn't begin one while another is open, or under the name of one that has finished. `run` only
   takes a file for a batch that the store has if both the name and the file's SHA-256 match.
-- While one job holds a record's lock for writing, no other holds it at all, and no job loses a
-  lock to another. A job that releases a lock no longer holds it, unless it had asked twice, and
-  jobs get it in the order that they asked. That a piece releases all of its locks is only tested.
+- Two jobs only hold a record's lock at once if both read, both add, both raise or both lower, and
+  no job loses a lock to another. A job that releases a lock no longer holds it, unless it had asked
+  twice. Jobs get it in the order that they asked, and the first in line never waits for a lock
+  that it could share. That a piece releases all of its locks is only tested.
 - A run takes no further step while `--sync-every` pieces are waiting to be saved, and leaves none
   waiting when it ends normally. Each piece that ends waits until the log has taken an entry. That
   the entry has those pieces and is durable, and that a commit is only printed after that, are only
@@ -96,20 +145,24 @@ Proved, with where each proof stops:
 The proofs take the claims of Stet's own libraries as given, such as those for graphs and for large
 numbers. They don't say that the program never panics, or that a run ends.
 
-Checked at run time: every read and write of a record is under its lock, and each conflict in an
-explanation is between two jobs on one record, with a writer.
+Checked at run time: every step's use of a record is under its lock, and each conflict in an
+explanation is between two jobs on one record, which one writes or which they use in different ways.
 
 Only tested:
 - The final records equal a one-at-a-time run. Generated batches run in random interleavings with
   restarts, and never deadlock. Those of up to 4 jobs are compared with every order of the whole
   jobs. Those of up to 24, which have texts, new records and several variables, are compared with
-  a model that runs the whole jobs in the order that their conflicts imply.
+  a model that runs the whole jobs in the order that their conflicts imply. Both kinds add to, raise
+  and lower records.
 - The cycles and the cuts agree with a plain search of the conflict graph, and each line of a plan
   is true of its batch.
 - A batch is refused just when the model finds a step that could get stuck.
 - Each piece takes effect once, and what was reported stays, through simulated kills, power cuts,
   disk failures and simultaneous runs, including during a checkpoint of the log, and through real
   kills in a batch of 100,000 jobs.
+- Each contribution counts once, through simulated kills, power cuts and disk failures, and through
+  real kills in a batch of 200,000 jobs.
+- A store from before `add`, `raise` and `lower` opens, and its batch resumes.
 - A store that has a file missing or a byte wrong gives the right answer, or is refused. NOTES.md
   has the exception, which is at the end of the log.
 - Reading a batch's file, the values that steps work out, and the output.
@@ -120,6 +173,7 @@ The records and the running batch are held in memory, and pieces take turns on o
 of 100,000 jobs and 500,000 steps runs in about 3 s and 500 MB, and one ten times as large in about
 30 s and 5 GB. Planning it takes about as long, unless the cycles are long: explaining 100,000
 random transfers takes 30 s or more and prints 140 MB, where `plan --job NAME` explains just one.
+100,000 jobs that add to one total, beside as many that read it, run in about a second.
 
 Building one report by 100,000 appends takes about a second. But each sync saves the whole of every
 value that has changed, and the log only shrinks when a batch ends. So that report needs 170 MB of
@@ -131,6 +185,7 @@ disk meanwhile, and one three times as long needs 1.5 GB. A larger `--sync-every
 them, and `evidence` and `plan` explain that. `scheduler` runs the pieces under `locks` and commits
 them to the `ledger`, which `store` keeps in a write-ahead log. `runner` ties those together.
 `scratch` finds the variables that needn't be committed, and `passages` lets texts share memory.
+`contributions` says what `add`, `raise` and `lower` do to a value.
 
 `conflict_graph` and `typing` define the terms that the claims use, and src/proofs has the lemmas.
 The tests' generated batches and their models are in `sketches` and `stories`.

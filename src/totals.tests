@@ -77,6 +77,24 @@ test "a cycle through different uses is explained in their words" with scenarios
   expect_plan(jobs, plan)
 }
 
+const fees: [u8] = embed "../examples/fees.jobs"
+
+test "README's example has a piece for each step, which it wouldn't with `set`" with scenarios {
+  with_tool(() => {
+    write_file("fees", fees)
+    expect run_command("plan fees").stdout.lines().filter(line => line.starts_with("job "))
+      == ["job letters: 2 pieces", "job pay-ann: 3 pieces", "job pay-bob: 3 pieces"]
+
+    var with_set = fees.utf8_lossy()
+    for fee in [1, 2] {
+      with_set = with_set.replace("add {fee} to fees", "set fees = fees + {fee}")
+    }
+
+    write_file("fees", with_set)
+    expect run_command("plan fees").stdout.starts_with("job letters: 1 piece\n")
+  })
+}
+
 const wednesday = """
   batch wednesday
   job ann
