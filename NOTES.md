@@ -52,8 +52,8 @@ None.
 - `plan` doesn't look at a store, so it doesn't notice a missing record or a wrong kind.
 - `run` creates a missing store even if it then refuses the batch for a missing record or a wrong
   kind. It only says that the store is new if the batch begins.
-- A version from before `add`, `raise` and `lower` calls a store damaged if its log holds one of
-  those steps.
+- A version from before `add`, `raise` and `lower` refuses a store whose log holds one of those
+  steps, and leaves it unchanged.
 - Records are never removed, and neither are the summaries of finished batches.
 - Damage in the log is refused, unless no sound entry follows it. Then the end is dropped, and
   repeating the runs does that work again. Damage in a checkpoint is always refused.
