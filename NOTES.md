@@ -6,9 +6,10 @@ None.
 ## Rules that must always hold
 1. When a batch ends, the records are what running its whole jobs one at a time, in some order,
    would have left. That includes records that were worked out from a total.
-2. Every step that may give up, and every step before it, is in its job's first piece. A job that
-   gives up changes nothing: it creates no record, and other jobs' contributions stay. A
-   contribution is what an `add`, a `raise` or a `lower` does to its record.
+2. Every step that may give up, and every step before it, is in its job's first piece. That's a
+   `give up if`, or any step with a divisor that may be zero. A job that gives up changes nothing:
+   it creates no record, and other jobs' contributions stay. A contribution is what an `add`, a
+   `raise` or a `lower` does to its record.
 3. Once a job's first piece has committed, each remaining piece takes effect exactly once and in
    order, however often the engine is killed or the command is repeated.
 4. Running pieces only share a record if all of them read it, all add to it, all raise it or all
@@ -22,11 +23,19 @@ None.
    however often the engine is killed.
 8. No cut is rejected, and no piece waits, merely because jobs add to, raise or lower a record in
    the same way.
+9. Every quotient is the exact one, rounded toward zero.
+10. A divisor that comes to zero makes its job give up at that line. It never crashes the engine or
+    leaves a batch unable to finish.
 
 ## Other rules
 - A store runs one batch at a time. A cut is only safe among the jobs that it was worked out for,
   so no job joins a batch that's under way, and no batch begins until the last has finished.
 - A job's steps are never reordered. When two are rejoined, so are all the steps between them.
+- A divisor that names a record or a variable counts as one that may be zero, even after `let n = 2`
+  or `give up if n == 0`, or as `(n * n + 1)`. One that's only numbers, such as `-2` or `(24 * 60)`,
+  rejects no cut unless it comes to zero.
+- `x / (0)`, `x / -0` and `x / (1 - 1)` are accepted, and give up when they run. The steps after
+  them still have to be ones that `run` would admit.
 - `show` is refused in the middle of a batch, unless it's given `--partial`. It then counts the
   committed pieces only.
 - A value has no largest size, and a batch that has begun can't be abandoned. So a job whose value
@@ -53,7 +62,8 @@ None.
 - `run` creates a missing store even if it then refuses the batch for a missing record or a wrong
   kind. It only says that the store is new if the batch begins.
 - A version from before `add`, `raise` and `lower` refuses a store whose log holds one of those
-  steps, and leaves it unchanged.
+  steps, and leaves it unchanged. So does one from before division by a name, if the log holds a
+  divisor that may be zero.
 - Records are never removed, and neither are the summaries of finished batches.
 - Damage in the log is refused, unless no sound entry follows it. Then the end is dropped, and
   repeating the runs does that work again. Damage in a checkpoint is always refused.
