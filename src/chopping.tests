@@ -50,6 +50,22 @@ test "the first piece goes as far as the last step that may give up" {
   expect shapes(source) == [[4, 1, 1]]
 }
 
+fn each_step(value: Str) -> Text {
+  each(
+    "set x = {value}",
+    "let x = {value}",
+    "add {value} to x",
+    "raise x to {value}",
+    "lower x to {value}",
+  )
+}
+
+test "a step may give up if its divisor may be zero, and not otherwise" {
+  (divisor, expected) = each(("n", "2 1"), ("(1 - 1)", "2 1"), ("2", "1 1 1"))
+  source = "batch b\njob j\nset a = 1\n{each_step("1 + a / {divisor}")}\nset b = 1"
+  expect shapes(source)[0].map(size => "{size}").join(" ") == expected
+}
+
 test "steps on a cycle are rejoined with all between them, and the rest stay apart" {
   source = """
     batch b

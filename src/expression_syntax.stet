@@ -28,7 +28,12 @@ pub fn parse_expression(edit input: Scanner, variables: Set<Text>) -> Expression
   var terms = List<Term>(), pending = List<Pending>()
   loop {
     parse_prefixes(edit input, edit pending)
-    parse_operand(edit input, variables, edit terms)
+    if pending.last() is some(:operator(:divide, _)) and input.skip_to_token() is some('0'..='9') {
+      terms.push(:constant(:number(parse_divisor(edit input))))
+    } else {
+      parse_operand(edit input, variables, edit terms)
+    }
+
     parse_suffixes(edit input, edit pending, edit terms)
     (term, precedence) = parse_operator(edit input) else break
     finish_operators(edit pending, precedence, edit terms)
@@ -61,22 +66,16 @@ fn parse_operand(edit input: Scanner, variables: Set<Text>, edit terms: List<Ter
   }
 }
 
-// A divisor has to be written out, so that no job can divide by zero after its first piece.
+// Reads the digits that come straight after a `/`.
+fn parse_divisor(edit input: Scanner) -> Divisor {
+  start = input.offset()
+  Divisor.of(parse_number(edit input)) else fail input.error_at(start, "can't divide by zero")
+}
+
 fn parse_suffixes(edit input: Scanner, edit pending: List<Pending>, edit terms: List<Term>) {
-  loop {
-    if input.eat_token(")") {
-      finish_operators(edit pending, sum_precedence, edit terms)
-      if pending.pop() is none { fail input.error_at(input.offset() - 1, "this ) has no (") }
-    } else if input.eat_token("/") {
-      _ = input.skip_to_token()
-      start = input.offset()
-      divisor =
-        Divisor.of(parse_number(edit input)) else fail input.error_at(start, "can't divide by zero")
-      finish_operators(edit pending, product_precedence, edit terms)
-      terms.push(:divide_by(divisor))
-    } else {
-      return
-    }
+  while input.eat_token(")") {
+    finish_operators(edit pending, sum_precedence, edit terms)
+    if pending.pop() is none { fail input.error_at(input.offset() - 1, "this ) has no (") }
   }
 }
 
@@ -84,14 +83,24 @@ fn parse_operator(edit input: Scanner) -> (Term, Int)? {
   if input.eat_token("+") { return (:add, sum_precedence) }
   if input.eat_token("-") { return (:subtract, sum_precedence) }
   if input.eat_token("*") { return (:multiply, product_precedence) }
+  if input.eat_token("/") { return (:divide, product_precedence) }
   none
 }
 
 // Emits the operators since the last open parenthesis that bind at least this tightly.
 fn finish_operators(edit pending: List<Pending>, least_precedence: Int, edit terms: List<Term>) {
   while pending.last() is some(:operator(term, precedence)) and precedence >= least_precedence {
-    terms.push(term)
+    if term is :divide { finish_division(edit terms) } else { terms.push(term) }
     _ = pending.pop()
+  }
+}
+
+// A divisor that's known not to be zero is kept in its term, so that it holds back no cut.
+fn finish_division(edit terms: List<Term>) {
+  if terms.last() is some(:constant(:number(number))) and Divisor.of(number) is some(divisor) {
+    terms[terms.size - 1] = :divide_by(divisor)
+  } else {
+    terms.push(:divide)
   }
 }
 

@@ -20,7 +20,7 @@ fn known(name: Name) -> Value? {
 fn kind_of(text: Str) -> Kind { parse(text).kind(name => known(name)?.kind()) }
 
 fn value_of(text: Str) -> Text {
-  value = parse(text).evaluate(known)
+  value = parse(text).evaluate(known) else return "no value"
   expect value.kind() == kind_of(text)
   value.plain_text()
 }
@@ -39,6 +39,20 @@ test "arithmetic has the usual precedence, and goes from left to right" {
 
 test "division rounds toward zero" {
   expect value_of("7 / 2") == "3" and value_of("-7 / 2") == "-3"
+  expect value_of("7 / -2") == "-3" and value_of("-7 / -2") == "3"
+  expect value_of("-1 / fee") == "0" and value_of("0 / -fee") == "0"
+}
+
+test "a divisor is any operand, and binds as one of `*` does" {
+  expect value_of("balance.ann / fee * fee") == "98" and value_of("100 / 7 * 7") == "98"
+  expect value_of("fee * 3 / fee") == "3" and value_of("1000 / fee / fee") == "20"
+  expect value_of("100 / -fee * 2") == "-28" and value_of("100 / --fee - 2") == "12"
+  expect value_of("100 / (fee - 2) + 1") == "21" and value_of("100 / (20 / fee)") == "50"
+}
+
+test "a divisor that comes to zero leaves no value" {
+  divisor = each("(fee - 7)", "(1 / fee)", "(0)", "-0", "(1 - 1)", "(1 / (0))")
+  expect value_of(each("1 / {divisor}", "0 / {divisor}", "0 * (1 / {divisor}) + 1")) == "no value"
 }
 
 test "numbers don't overflow" {
@@ -58,7 +72,8 @@ test "what couldn't be evaluated has no kind" {
   expect kind_of(
     each("name.ann + 1", "1 * name.ann", `-"1"`, `"{fee}" / 2`)
   ) fails KindError.arithmetic_on_text
-  expect kind_of(`"{nobody}"`) fails KindError.unknown(:record("nobody"))
+  expect kind_of(each("1 / name.ann", `1 / "2"`, `1 / -"2"`)) fails KindError.arithmetic_on_text
+  expect kind_of(each(`"{nobody}"`, "1 / nobody")) fails KindError.unknown(:record("nobody"))
 }
 
 test "and would get stuck if it were evaluated all the same" {
@@ -71,7 +86,8 @@ test "mistakes are reported with their column" {
   expect mistake_in("(1") == "3: expected )"
   expect mistake_in("1)") == "2: this ) has no ("
   expect mistake_in("1 / 00") == "5: can't divide by zero"
-  expect mistake_in("1 / fee") == "5: expected a number in digits"
+  expect mistake_in("1 / (fee /0 + 1)") == "11: can't divide by zero"
+  expect mistake_in("1 /") == "4: expected a number, a text or a name"
   expect mistake_in(`"a`) == `3: expected " to end the text`
   expect mistake_in(`"{1}"`) == "3: expected a name"
   expect mistake_in(`"\t"`) == `2: expected \n, \", \\ or \{`

@@ -1,5 +1,5 @@
-// The expressions in a job's steps. Once `Expression.kind` has accepted one, evaluating it can't
-// fail, which is what lets a job promise to finish its later pieces.
+// The expressions in a job's steps. Once `Expression.kind` has accepted one, only a zero divisor
+// can leave it without a value. A job can promise to finish the pieces that can't have one.
 part proofs/kinds
 
 import big
@@ -18,6 +18,7 @@ pub type Term =
   | subtract
   | multiply
   | negate
+  | divide  // Takes its divisor from the stack, so that may be zero.
   | divide_by(Divisor)
   | join(count: Size)  // Makes one text of the last `count` values.
 
@@ -26,7 +27,7 @@ pub data Expression { terms: List<Term> }
 
 pub type KindError = unknown(Name) | arithmetic_on_text
 
-// A name has no value, an operand is missing, a value is of the wrong kind, or a divisor is zero.
+// A name has no value, an operand is missing, or a value is of the wrong kind.
 pub data Stuck {}
 
 // The kind of each name that an expression can count on.
@@ -40,6 +41,8 @@ pub spec fn Expression.kind_in(self, kinds: Kinds) -> Kind? {
 pub spec fn Expression.loads(self, name: Name) -> Bool {
   any term in @terms { term is :load(loaded) and loaded == name }
 }
+
+pub fn Expression.may_divide_by_zero(self) -> Bool { @terms.any(term => term is :divide) }
 
 pub fn Expression.records(self) -> List<Text> {
   claim every record: Text { result.has(record) == @loads(:record(record)) }
@@ -72,7 +75,7 @@ pub fn Expression.kind(self, kind_of: fn(Name) -> Kind?) -> Kind {
     match term {
       :constant(value) => stack.push(value.kind())
       :load(name) => stack.push(kind_of(name) else fail KindError.unknown(name))
-      :add | :subtract | :multiply => replace_numbers(edit stack, 2)
+      :add | :subtract | :multiply | :divide => replace_numbers(edit stack, 2)
       :negate | :divide_by(_) => replace_numbers(edit stack, 1)
       :join(count) => {
         stack.truncate(stack.size - count)
@@ -98,11 +101,14 @@ fn replace_numbers(edit stack: List<Kind>, count: Size) {
   stack.push(:number)
 }
 
-pub fn Expression.evaluate(self, value_of: fn(Name) -> Value?) -> Value {
+// Returns none if a divisor comes to zero.
+pub fn Expression.evaluate(self, value_of: fn(Name) -> Value?) -> Value? {
+  claim if succeeds and result is none { @may_divide_by_zero() }
+
   // It never gets stuck if it has a kind, whatever values of their kinds its names have.
   claim every kinds: Kinds {
     if every name, kind in kinds.of { not @loads(name) or value_of(name)?.kind() == kind } {
-      if @kind_in(kinds) is some(kind) { succeeds and result.kind() == kind }
+      if @kind_in(kinds) is some(kind) { succeeds and (result is none or result?.kind() == kind) }
     }
   }
 
@@ -128,19 +134,23 @@ pub fn Expression.evaluate(self, value_of: fn(Name) -> Value?) -> Value {
       :subtract => :number(pop_number(edit stack).neg().add(pop_number(edit stack)))
       :multiply => :number(pop_number(edit stack).mul(pop_number(edit stack)))
       :negate => :number(pop_number(edit stack).neg())
-      :divide_by(divisor) => :number(divide(pop_number(edit stack), divisor))
+      :divide => {
+        divisor = pop_number(edit stack)
+        :number(try divide(pop_number(edit stack), divisor))
+      }
+      :divide_by(divisor) => :number(try divide(pop_number(edit stack), divisor))
       :join(count) => :text(pop_joined(edit stack, count))
     }
 
     stack.push(value)
   }
 
-  stack.pop() else fail Stuck {}
+  some(stack.pop() else fail Stuck {})
 }
 
-// Rounds toward zero.
-fn divide(dividend: big.Integer, divisor: Divisor) -> big.Integer {
-  division = dividend.div_rem_truncated(divisor) else fail Stuck {}
+// Rounds toward zero. Returns none if the divisor is zero.
+fn divide(dividend: big.Integer, divisor: big.Integer) -> big.Integer? {
+  division = try dividend.div_rem_truncated(divisor)
   division.quotient
 }
 

@@ -53,7 +53,13 @@ pub fn Mode.verb(self) -> Str {
 // Whether two uses of a record do the same in either order.
 pub fn Mode.commutes_with(self, other: Mode) -> Bool { self == other and self is not :write }
 
-pub fn Step.may_give_up(self) -> Bool { @action is :give_up_if(_, _, _) }
+pub fn Step.may_give_up(self) -> Bool {
+  match @action {
+    :set_record(_, value) | :set_variable(_, value) | :contribute(_, _, value) =>
+      value.may_divide_by_zero()
+    :give_up_if(_, _, _) => true
+  }
+}
 
 pub spec fn Step.assigns(self, variable: Text) -> Bool {
   @action is :set_variable(assigned, _) and assigned == variable

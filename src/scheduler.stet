@@ -308,7 +308,7 @@ type View {
   locks: read Map<Text, Lock>,
 }
 
-// Returns true if the job gives up.
+// Returns true if the job gives up, as it does when a divisor comes to zero.
 fn View.run(self, step: Step, edit changes: Changes) -> Bool {
   claim if succeeds and result { step.may_give_up() and identical(changes, old changes) }
   claim every typing: Typing, scope: Kinds {
@@ -322,33 +322,38 @@ fn View.run(self, step: Step, edit changes: Changes) -> Bool {
 
   match step.action {
     :give_up_if(left, comparison, right) => {
-      order = @evaluate(left, changes).compare(@evaluate(right, changes)) else fail Stuck {}
+      left_value = @evaluate(left, changes) else return true
+      right_value = @evaluate(right, changes) else return true
+      order = left_value.compare(right_value) else fail Stuck {}
       return comparison.holds(order)
     }
-    :set_variable(variable, value) => changes.variables[variable] = @evaluate(value, changes)
+    :set_variable(variable, value) => {
+      changes.variables[variable] = @evaluate(value, changes) else return true
+    }
     :set_record(record, value) => {
       @check_lock(record, :write)
-      changes.records[record] = @evaluate(value, changes)
+      changes.records[record] = @evaluate(value, changes) else return true
     }
     :contribute(record, contribution, value) => {
       @check_lock(record, :contribute(contribution))
+      amount = @evaluate(value, changes) else return true
       is_alone = @locks[record].allows(@job, :write)
       so_far = changes.records.get(record) else if is_alone { @records.get(record) } else { none }
-      changes.records[record] = contribution.apply(so_far, @evaluate(value, changes))
-        else fail Stuck {}
+      changes.records[record] = contribution.apply(so_far, amount) else fail Stuck {}
     }
   }
 
   false
 }
 
-fn View.evaluate(self, expression: Expression, changes: Changes) -> Value {
+fn View.evaluate(self, expression: Expression, changes: Changes) -> Value? {
+  claim if succeeds and result is none { expression.may_divide_by_zero() }
   claim every scope: Kinds {
     if (every name, kind in scope.of {
       not expression.loads(name)
         or look_up(name, changes, @progress.variables, @records)?.kind() == kind
     }) and expression.kind_in(scope) is some(kind) {
-      succeeds and result.kind() == kind
+      succeeds and (result is none or result?.kind() == kind)
     }
   }
 

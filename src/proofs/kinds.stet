@@ -10,7 +10,7 @@ spec fn stack_after(terms: [Term], count: Int, kinds: Kinds) -> [Kind]? {
   match terms[count - 1] {
     :constant(value) => stack + [value.kind()]
     :load(name) => stack + [try kinds.of.get(name)]
-    :add | :subtract | :multiply => after_arithmetic(stack, 2)
+    :add | :subtract | :multiply | :divide => after_arithmetic(stack, 2)
     :negate | :divide_by(_) => after_arithmetic(stack, 1)
     :join(parts) => if parts <= stack.size {
       stack[..stack.size - parts] + [Kind.text]
