@@ -61,7 +61,13 @@ fn each_step(value: Str) -> Text {
 }
 
 test "a step may give up if its divisor may be zero, and not otherwise" {
-  (divisor, expected) = each(("n", "2 1"), ("(1 - 1)", "2 1"), ("2", "1 1 1"))
+  (divisor, expected) = each(
+    (
+      each("n", "-n", "(2 + n)", "(n + 2)", "(4 / n)", "(1 - 1)", "-0", "(1 / 2)", "(1 / (0))"),
+      "2 1",
+    ),
+    (each("2", "-2", "(2)", "(24 * 60)", "(0 - 1)", "(7 / -(1 + 2))", "-2 * n"), "1 1 1"),
+  )
   source = "batch b\njob j\nset a = 1\n{each_step("1 + a / {divisor}")}\nset b = 1"
   expect shapes(source)[0].map(size => "{size}").join(" ") == expected
 }

@@ -97,11 +97,38 @@ fn finish_operators(edit pending: List<Pending>, least_precedence: Int, edit ter
 
 // A divisor that's known not to be zero is kept in its term, so that it holds back no cut.
 fn finish_division(edit terms: List<Term>) {
-  if terms.last() is some(:constant(:number(number))) and Divisor.of(number) is some(divisor) {
-    terms[terms.size - 1] = :divide_by(divisor)
+  if start_of_fixed_operand(terms) is some(start)
+      and fixed_divisor(terms[start..]) is some(divisor) {
+    terms.truncate(start)
+    terms.push(:divide_by(divisor))
   } else {
     terms.push(:divide)
   }
+}
+
+// Where the last operand begins, if it's arithmetic on numbers alone. The search ends at an earlier
+// `:divide`, so nested divisors aren't searched twice.
+fn start_of_fixed_operand(terms: [Term]) -> Size? {
+  var operands_left = 1
+  for at, term in reverse terms {
+    match term {
+      :constant(:number(_)) => operands_left -= 1
+      :add | :subtract | :multiply => operands_left += 1
+      :negate | :divide_by(_) => {}
+      :constant(:text(_)) | :load(_) | :divide | :join(_) => return none
+    }
+
+    if operands_left == 0 { return at }
+  }
+
+  none
+}
+
+// Returns none if the terms come to zero.
+fn fixed_divisor(terms: [Term]) -> Divisor? {
+  value = Expression { terms }.evaluate(_ => none) catch _ { panic("they're only numbers") }
+  some(:number(number)) = value else panic("they have no divisor that may be zero")
+  Divisor.of(number)
 }
 
 fn parse_number(edit input: Scanner) -> big.Integer {

@@ -95,32 +95,52 @@ test "mistakes are reported with their column" {
 
 test "nesting has no limit" {
   expect value_of("(1+".repeat(50_000) + "0" + ")".repeat(50_000)) == "50000"
+  expect value_of("7/(".repeat(50_000) + each("1", "fee - 6") + ")".repeat(50_000)) == "1"
 }
 
-type Formula = digit(u8) | sum(Formula, Formula) | difference(Formula, Formula) | third(Formula)
+type Formula =
+  | digit(u8)
+  | fee
+  | sum(Formula, Formula)
+  | difference(Formula, Formula)
+  | third(Formula)
+  | quotient(Formula, Formula)
+  | negative(Formula)
 
-fn Formula.value(self) -> Int {
+// Returns none if a divisor is zero.
+fn Formula.value(self) -> Int? {
   match self {
     :digit(n) => n
-    :sum(a, b) => a.value() + b.value()
-    :difference(a, b) => a.value() - b.value()
-    :third(a) => a.value() / 3
+    :fee => 7
+    :sum(a, b) => (try a.value()) + (try b.value())
+    :difference(a, b) => (try a.value()) - (try b.value())
+    :third(a) => (try a.value()) / 3
+    :quotient(a, b) => (try a.value()).checked_div(try b.value())
+    :negative(a) => -(try a.value())
   }
 }
 
 fn Formula.written(self) -> Text {
   match self {
     :digit(n) => "{n}"
+    :fee => "fee"
     :sum(a, b) => "{a.written()} + {b.as_operand()}"
     :difference(a, b) => "{a.written()} - {b.as_operand()}"
     :third(a) => "{a.as_operand()} / 3"
+    :quotient(a, b) => "{a.as_operand()} / {b.as_divisor()}"
+    :negative(a) => "-{a.as_divisor()}"
   }
 }
 
 fn Formula.as_operand(self) -> Text {
-  if self is :digit(_) | :third(_) { @written() } else { "({@written()})" }
+  if self is :sum(_, _) | :difference(_, _) { "({@written()})" } else { @written() }
+}
+
+// A bare 0 would be refused.
+fn Formula.as_divisor(self) -> Text {
+  if self is :digit(1..=255) | :fee | :negative(_) { @written() } else { "({@written()})" }
 }
 
 test "a formula reads back with its value" (formula: Formula) {
-  expect value_of(formula.written()) == "{formula.value()}"
+  expect value_of(formula.written()) == (formula.value().map(value => "{value}") else "no value")
 }
