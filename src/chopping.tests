@@ -26,7 +26,7 @@ fn is_allowed(sketch: Sketch, parts: [Part]) -> Bool {
   every later in 0..parts.size {
     every earlier in 0..later {
       parts[earlier].job != parts[later].job
-        or not (parts[later].moves.any(move => move is :quit_if_even(_))
+        or not (parts[later].moves.any(move => move.may_quit())
           or sketch.are_on_a_cycle(parts, earlier, later))
     }
   }

@@ -53,7 +53,7 @@ fn expect_true_reason(reason: Str, first: Int, last: Int, steps: Map<Int, Listed
   job = steps[first].job
   if reason.trim().ends_with(" may give up") {
     line = numbers_in(reason)[0]
-    expect line >= last and steps[line].job == job and steps[line].move is :quit_if_even(_)
+    expect line >= last and steps[line].job == job and steps[line].move.may_quit()
     return
   }
 

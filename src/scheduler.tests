@@ -154,6 +154,26 @@ test "generated batches have both cuts and cycles, and slips get some of them re
   expect 20 < refused < 80
 }
 
+test "generated batches have steps that divide by zero, and others that only might" {
+  var zeros = 0, others = 0
+  for seed in u32(0)..50 {
+    story = Story.from_seed(seed, max_jobs: 24, max_steps: 10)
+    steps = parse_batch(story.source()).jobs.flat_map(job => job.steps)
+    lines = steps
+      .filter(step => step.may_give_up() and step.action is not :give_up_if(_, _, _))
+      .map(step => step.line)
+    var ledger = Ledger()
+    _ = run(edit ledger, story.opening_source())
+    for turn in run(edit ledger, story.source()) {
+      if turn.event is :ran(line, end) and lines.has(line) {
+        if end?.ending is some(:gave_up(_)) { zeros += 1 } else { others += 1 }
+      }
+    }
+  }
+
+  expect zeros > 20 and others > 20
+}
+
 test "a short job waits for one piece of a long job, and not for all of it" {
   var ledger = Ledger()
   turns =

@@ -8,6 +8,7 @@ pub type Move =
   | put(record: Int)   // Overwrites the record without reading it.
   | mix(from: Int, to: Int)
   | quit_if_even(record: Int)
+  | divide(from: Int, to: Int)  // The divisor is zero if `from` holds a multiple of 3.
   | give(way: Way, record: Int)  // Adds, raises or lowers by an amount that the variable decides.
   | pour(way: Way, from: Int, to: Int)  // The same, by a record, which may be the one that changes.
 
@@ -34,6 +35,7 @@ pub fn Sketch.from_seed(seed: u32, max_jobs: Int, max_steps: Int) -> Sketch {
         0..=3 => Move.look(record)
         4..=6 => Move.put(record)
         7..=8 => Move.mix(rng.below(record_count), record)
+        _ if rng.chance(0.5) => Move.divide(rng.below(record_count), record)
         else => Move.quit_if_even(record)
       }
     }))
@@ -54,6 +56,7 @@ pub fn Sketch.source(self) -> Text {
         :put(r) => "set r{r} = {variable} + {index}\n"
         :mix(from, to) => "set r{to} = r{to} * 5 + r{from} + {variable}\n"
         :quit_if_even(r) => "give up if r{r} / 2 * 2 == r{r}\n"
+        :divide(from, to) => "set r{to} = {variable} / (r{from} / 3 * 3 - r{from})\n"
         :give(way, r) => way.written(r, "{variable} - {100 + index}")
         :pour(way, from, to) => way.written(to, "r{from} * 2 - 1")
       })
@@ -78,13 +81,16 @@ fn Way.after(self, was: Int, value: Int) -> Int {
 // The word for how the move uses the record, if it does.
 pub fn Move.verb(self, record: Int) -> Text? {
   match self {
-    :put(r) | :mix(_, r) if r == record => "writes"
+    :put(r) | :mix(_, r) | :divide(_, r) if r == record => "writes"
     :pour(_, from, to) if from == record and to == record => "writes"
     :give(way, r) | :pour(way, _, r) if r == record => "{way.name}s"
-    :look(r) | :quit_if_even(r) | :mix(r, _) | :pour(_, r, _) if r == record => "reads"
+    :look(r) | :quit_if_even(r) | :mix(r, _) | :divide(r, _) | :pour(_, r, _) if r == record =>
+      "reads"
     else => none
   }
 }
+
+pub fn Move.may_quit(self) -> Bool { self is :quit_if_even(_) | :divide(_, _) }
 
 pub fn Move.clashes_with(self, other: Move, record: Int) -> Bool {
   (some(mine), some(theirs)) = (@verb(record), other.verb(record)) else return false
@@ -160,6 +166,7 @@ fn Sketch.run_whole(self, job: Int, before: [Int]) -> List<Int>? {
       :put(r) => records[r] = variable + index
       :mix(from, to) => records[to] = records[to] * 5 + records[from] + variable
       :quit_if_even(r) => if records[r] % 2 == 0 { return none }
+      :divide(from, to) => records[to] = try variable.checked_div(-(records[from] % 3))
       :give(way, r) => records[r] = way.after(records[r], variable - 100 - index)
       :pour(way, from, to) => records[to] = way.after(records[to], records[from] * 2 - 1)
     }

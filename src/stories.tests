@@ -9,7 +9,7 @@ type Formula =
   | sum(Formula, Formula)
   | difference(Formula, Formula)
   | product(Formula, Formula)
-  | quotient(Formula, Int)
+  | quotient(Formula, Formula)
   | negative(Formula)
   | template(label: Text, holes: List<Text>)
 
@@ -94,11 +94,18 @@ fn Author.formula(self, is_text: Bool, edit rng: Rng) -> Formula {
     0..=1 => :sum(@formula(false, edit rng), @formula(false, edit rng))
     2 => :difference(@formula(false, edit rng), @formula(false, edit rng))
     3 => :product(@formula(false, edit rng), :digits(rng.below(1_000_000_000_000)))
-    4 => :quotient(@formula(false, edit rng), rng.between(1, 3))
+    4 => :quotient(@formula(false, edit rng), @divisor(edit rng))
     5 => :negative(@formula(false, edit rng))
     6..=9 if @name(false, edit rng) is some(name) => :name(name)
     else => :digits(rng.below(100))
   }
+}
+
+// Most are in digits, so that jobs still get cut. Some of the others are shrunk, to be zero often.
+fn Author.divisor(self, edit rng: Rng) -> Formula {
+  if rng.chance(0.6) { return :digits(rng.between(1, 3)) }
+  divisor = @formula(rng.chance(@slips), edit rng)
+  if rng.chance(0.3) { :quotient(divisor, :digits(50)) } else { divisor }
 }
 
 // The job's latest names are the likeliest, so that values pass from one piece to the next.
@@ -137,7 +144,8 @@ fn Formula.written(self) -> Text {
     :sum(a, b) => "({a.written()} + {b.written()})"
     :difference(a, b) => "({a.written()} - {b.written()})"
     :product(a, b) => "({a.written()} * {b.written()})"
-    :quotient(a, divisor) => "({a.written()} / {divisor})"
+    :quotient(a, :digits(0)) => "({a.written()} / (0))"  // A bare 0 would be refused.
+    :quotient(a, b) => "({a.written()} / {b.written()})"
     :negative(a) => "(-{a.written()})"
     :template(label, holes) => "\"" + holes.map(hole => "\{{hole}}").join("") + label + "\""
   }
@@ -178,8 +186,9 @@ fn Formula.mentions(self, wanted: Str) -> Bool {
   match self {
     :digits(_) => false
     :name(name) => name == wanted
-    :sum(a, b) | :difference(a, b) | :product(a, b) => a.mentions(wanted) or b.mentions(wanted)
-    :quotient(a, _) | :negative(a) => a.mentions(wanted)
+    :sum(a, b) | :difference(a, b) | :product(a, b) | :quotient(a, b) =>
+      a.mentions(wanted) or b.mentions(wanted)
+    :negative(a) => a.mentions(wanted)
     :template(_, holes) => holes.any(hole => hole == wanted)
   }
 }
@@ -191,7 +200,8 @@ pub fn Story.one_at_a_time(self, order: [Int]) -> Ending {
   expect order.sorted() == List.filled_by(@jobs.size, job => job)
   var records = @stored, quitters = List<Int>()
   for job in order {
-    if run_job(@jobs[job], records) is some(after) { records = after } else { quitters.push(job) }
+    outcome = run_job(@jobs[job], records) catch ZeroDivisor(_) { none }
+    if outcome is some(after) { records = after } else { quitters.push(job) }
   }
 
   Ending { records: listing(records), gave_up: quitters.sorted().map(job => "j{job}") }
@@ -212,15 +222,18 @@ pub fn Story.can_get_stuck(self) -> Bool {
 // A name is missing, or a value is of the wrong kind.
 pub data Stuck {}
 
-type World { records: Map<Text, Datum>, variables: Map<Text, Datum> = Map() }
+// The job gives up.
+data ZeroDivisor {}
 
-// Returns the records after the job, or none if it gives up.
+type World { may_give_up: Bool, records: Map<Text, Datum>, variables: Map<Text, Datum> = Map() }
+
+// Returns the records after the job, or none if a `give up if` holds.
 fn run_job(
   lines: [Line],
   records: Map<Text, Datum>,
   may_give_up: Bool = true,
 ) -> Map<Text, Datum>? {
-  var world = World { records }
+  var world = World { may_give_up, records }
   for line in lines {
     match line {
       :let(variable, formula) => world.variables[variable] = world.value(formula)
@@ -273,10 +286,15 @@ fn World.value(self, formula: Formula) -> Datum {
     :sum(a, b) => :number(@number(a).add(@number(b)))
     :difference(a, b) => :number(@number(a).sub(@number(b)))
     :product(a, b) => :number(@number(a).mul(@number(b)))
-    :quotient(a, divisor) => {
-      dividend = @number(a)
-      division = dividend.abs().div_rem_floor(big.Integer.from_int(divisor)) else panic("not 0")
-      :number(division.quotient.mul_int(dividend.sign()))
+    :quotient(a, b) => {
+      (dividend, divisor) = (@number(a), @number(b))
+      if divisor.is_zero() {
+        if @may_give_up { fail ZeroDivisor {} }
+        return :number(dividend)  // Only its kind matters then.
+      }
+
+      division = dividend.abs().div_rem_floor(divisor.abs()) else panic("not 0")
+      :number(division.quotient.mul_int(dividend.sign() * divisor.sign()))
     }
     :negative(a) => :number(@number(a).mul_int(-1))
     :template(label, holes) => {
