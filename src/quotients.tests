@@ -1,5 +1,5 @@
 // These tests run the real main on jobs that divide by records and variables.
-import server/scenarios { CommandResult, run_command, write_file }
+import server/scenarios { CommandResult, power_loss, run_command, write_file }
 import ./main
 
 fn printed(lines: Str) -> CommandResult { CommandResult { stdout: lines + "\n" } }
@@ -167,5 +167,57 @@ test "a plan says that a step which divides by a record may give up" with scenar
     """
   after_day("batch b\njob j\nset a = 1\nset b = paid / payments\nset c = paid / 2", () => {
     expect run_command("plan jobs") == printed(plan)
+  })
+}
+
+// Cyd's zero comes after it has added to a total that it shares with Ann. The average is the same
+// before and after Ann's payment, but not halfway through it.
+const busy_night = """
+  batch busy
+  job ann
+    add 1 to fees
+    add 19 to paid
+    add 1 to payments
+  job cyd
+    add 10 to fees
+    set average.refund = refunded / refunds
+  job report
+    let each = paid / payments
+    add 100 to fees
+    set average.paid = each
+  """
+
+test "whatever fails, a batch with a zero divisor finishes, without that job" with scenarios {
+  records = """
+    average.paid = 20
+    fees = 101
+    name.ann = "Ann"
+    paid = 60
+    payments = 3
+    refunded = 0
+    refunds = 0
+    """
+  after_day(busy_night, () => {
+    command = "run db jobs --sync-every {each(1, 4)}"
+    _ = simulate(() => [run_command("{command} --stop-after 2"), run_command(command)])
+    last = run_command(command)
+    expect last.exit_code == 0 and last.stdout.ends_with("  job cyd gave up at line 8\n")
+    power_loss()
+    expect run_command("show db") == printed(records)
+  })
+}
+
+// The last version that only divided by digits wrote these. It had committed `set a = -7`, and had
+// a piece left for each of `set b = a / 2` and `add b * 5 / 2 to c`.
+const old_log: [u8] = embed "../test/old_division/log.0"
+const old_spare: [u8] = embed "../test/old_division/log.1"
+
+test "an earlier version's batch resumes, though its later pieces divide" with scenarios {
+  scenarios.run(main.main, autostart: false, () => {
+    write_file("db/log.0", old_log)
+    write_file("db/log.1", old_spare)
+    expect run_command("resume db")
+      == printed("batch halves finished: 1 job done, 0 gave up, 3 pieces committed")
+    expect run_command("show db") == printed("a = -7\nb = -3\nc = -7")
   })
 }
