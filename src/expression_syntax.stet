@@ -29,7 +29,8 @@ pub fn parse_expression(edit input: Scanner, variables: Set<Text>) -> Expression
   loop {
     parse_prefixes(edit input, edit pending)
     if pending.last() is some(:operator(:divide, _)) and input.skip_to_token() is some('0'..='9') {
-      terms.push(:constant(:number(parse_divisor(edit input))))
+      _ = pending.pop()  // Nothing that follows the digits can bind more tightly.
+      terms.push(:divide_by(parse_divisor(edit input)))
     } else {
       parse_operand(edit input, variables, edit terms)
     }
