@@ -150,6 +150,16 @@ pub fn Expression.evaluate(self, value_of: fn(Name) -> Value?) -> Value? {
 
 // Rounds toward zero. Returns none if the divisor is zero.
 fn divide(dividend: big.Integer, divisor: big.Integer) -> big.Integer? {
+  claim (result is none) == (divisor.value() == 0)
+  claim if result is some(quotient) { quotient.value() == dividend.value() / divisor.value() }
+
+  // Equal shares never hand out more than there is, and what they leave is too little for one more.
+  claim if result is some(share) {
+    left = dividend.value() - share.value() * divisor.value()
+    left.abs() < divisor.value().abs()
+      and (0 <= left <= dividend.value() or dividend.value() <= left <= 0)
+  }
+
   division = try dividend.div_rem_truncated(divisor)
   division.quotient
 }

@@ -163,6 +163,9 @@ fn Scheduler.run_next_step(edit self, job: Size, piece: Size, edit ledger: Ledge
     if (old self).is_typed(old ledger, typing) { succeeds and @is_typed(ledger, typing) }
   }
 
+  // No job gives up once it has committed a piece, which the ledger would refuse.
+  claim before Ledger.end_piece(_, ended) { ended.ending is :committed(_) or ended.piece == 0 }
+
   edit attempt = @attempts[job]
   progress = ledger.open_jobs()[job]
   steps = progress.job.pieces[piece]
@@ -188,7 +191,9 @@ fn Scheduler.run_next_step(edit self, job: Size, piece: Size, edit ledger: Ledge
   gives_up = view.run(step, edit attempt.changes)
   attempt.steps_done += 1
   prove every typing: Typing {
-    if (old self).is_typed(old ledger, typing) { attempt.fits(progress, ledger.records, typing) }
+    if (old self).is_typed(old ledger, typing) and not gives_up {
+      attempt.fits(progress, ledger.records, typing)
+    }
   } by {
     step_keeps_types(progress, before, attempt, ledger.records, typing)
   }
@@ -316,7 +321,7 @@ fn View.run(self, step: Step, edit changes: Changes) -> Bool {
         and typing.allows(@records)
         and typing.allows((old changes).records)
         and provides(scope, step, old changes, @progress.variables, @records) {
-      succeeds and has_run(step, scope, old changes, changes)
+      succeeds and (result or has_run(step, scope, old changes, changes))
     }
   }
 

@@ -143,7 +143,7 @@ proof fn ending_keeps_types(
 
   spec progress = was.open_jobs()[end.job]
 
-  require attempt.fits(progress, was.records, typing)
+  require end.ending is :gave_up(_) or attempt.fits(progress, was.records, typing)
   require now.open_jobs().size == was.open_jobs().size
   require has_advanced(progress, now.open_jobs()[end.job], end.ending)
   require every other, earlier in was.open_jobs() {
