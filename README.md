@@ -50,13 +50,13 @@ records that a step reads and writes are the ones that it names.
 - A name is a variable from its `let` to the end of the job, and otherwise a record. It begins with
   an ASCII letter, and goes on with letters, digits, `_` and `.`. A job's or a batch's name may
   have those and `-` in any order.
-- Numbers are whole and of any size, with `+`, `-`, `*`, `/` and parentheses. A divisor is a number
-  above zero that's written in digits, and division rounds toward zero.
+- Numbers are whole and of any size, with `+`, `-`, `*`, `/` and parentheses. `*` and `/` bind
+  equally and go from left to right. Division rounds toward zero, so `7 / -2` is -3.
 - A text may hold `{name}`, and the escapes `\n`, `\"`, `\\` and `\{`.
 - `==`, `!=`, `<`, `<=`, `>` and `>=` compare two numbers, or two texts by their bytes.
 - A job may only read a record that's in the store already, or that it has changed itself. A
   record stays a number or stays a text. `run` refuses a batch that breaks these rules before any of
-  it runs, so `give up` is the only place where a job can stop.
+  it runs, so a job can only stop at a `give up if` or a zero divisor.
 
 ## Shared totals, highs and lows
 
@@ -102,6 +102,32 @@ whatever its expression.
 - A step whose VALUE reads its own RECORD, as in `add fees to fees`, writes it. A piece that uses a
   record in two ways, as by adding to it and then checking it in a `give up if`, has it alone.
 
+## Averages and shares
+
+A divisor may be a record, a variable, a negative number or an expression in parentheses. Once an
+earlier batch has kept up the totals, as by `add 30 to paid` and `add 1 to payments`, this works out
+their averages. It's examples/average.jobs:
+
+    batch average
+
+    job payments
+      let each = paid / payments
+      set report.paid = "Average payment: {each}"
+
+    job refunds
+      set average.refund = refunded / refunds
+
+If a divisor comes to zero, its job gives up at that line and changes nothing. The others go on, so
+a night without refunds ends like this:
+
+    batch average finished: 1 job done, 1 gave up, 2 pieces committed
+      job refunds gave up at line 8
+
+- Quotients are whole, so multiply first for a share, as in `100 * paid.ann / paid`.
+- A step that divides by a record or a variable may give up, so it and all the steps before it are
+  in the job's first piece. Put it early in a long job. Dividing by `100` or `-2` holds back no cut.
+- A zero in digits straight after the `/` is refused by `plan` and `run`.
+
 ## What's proved, and what's tested
 
 Proved, with where each proof stops:
@@ -114,10 +140,13 @@ Proved, with where each proof stops:
   step, and that the locks make each piece take effect whole, are only tested.
 - Given the cycles, a job is cut at every place that no give-up follows and that none of them spans.
   That each cycle is real, and that `run` makes all of those cuts, are only tested.
-- No step of an admitted batch meets a missing name, a value of the wrong kind or a zero divisor,
-  in any order of the jobs, or after starting again from the ledger. That the ledger reads back
-  from disk as it was, that every job gets its turn, and that good batches are admitted are only
-  tested. A value can still outgrow memory.
+- No step of an admitted batch meets a missing name or a value of the wrong kind, in any order of
+  the jobs, or after starting again from the ledger. That the ledger reads back from disk as it
+  was, that every job gets its turn, and that good batches are admitted are only tested. A value
+  can still outgrow memory.
+- Dividing two numbers gives the exact quotient, rounded toward zero, unless the divisor is zero.
+  A zero divisor gets no step stuck, and a job only ever gives up in its first piece. That a step
+  divides the right two numbers, and gives up just when a divisor is zero, are only tested.
 - No variable is dropped at a commit while a later step still reads its value. That the others are
   dropped is only tested.
 - `add`, `raise` and `lower` give the exact sum, larger or smaller, or the value itself for a new
@@ -153,7 +182,7 @@ Only tested:
   restarts, and never deadlock. Those of up to 4 jobs are compared with every order of the whole
   jobs. Those of up to 24, which have texts, new records and several variables, are compared with
   a model that runs the whole jobs in the order that their conflicts imply. Both kinds add to, raise
-  and lower records.
+  and lower records, and have divisors that come to zero.
 - The cycles and the cuts agree with a plain search of the conflict graph, and each line of a plan
   is true of its batch.
 - A batch is refused just when the model finds a step that could get stuck.
@@ -162,7 +191,9 @@ Only tested:
   kills in a batch of 100,000 jobs.
 - Each contribution counts once, through simulated kills, power cuts and disk failures, and through
   real kills in a batch of 200,000 jobs.
-- A store from before `add`, `raise` and `lower` opens, and its batch resumes.
+- A batch with a zero divisor finishes, through simulated kills, power cuts and disk failures.
+- Stores from before `add`, `raise` and `lower`, and from before division by a name, open, and their
+  batches resume.
 - A store that has a file missing or a byte wrong gives the right answer, or is refused. NOTES.md
   has the exception, which is at the end of the log.
 - Reading a batch's file, the values that steps work out, and the output.

@@ -81,6 +81,19 @@ test "averages and shares are worked out, and a zero count stops only its own jo
   })
 }
 
+const average: [u8] = embed "../examples/average.jobs"
+
+test "README's example works out one average, and gives up on the other" with scenarios {
+  summary = """
+    batch average finished: 1 job done, 1 gave up, 2 pieces committed
+      job refunds gave up at line 8
+    """
+  after_day(average.utf8_lossy(), () => {
+    expect run_command("run db jobs") == printed(summary)
+    expect run_command("show db report.paid") == printed("Average payment: 20")
+  })
+}
+
 test "the trace says where a zero divisor made a job give up" with scenarios {
   trace = """
     most piece 1 begins
