@@ -130,49 +130,51 @@ a night without refunds ends like this:
 
 ## What's proved, and what's tested
 
-Proved, with where each proof stops:
+Proved of the cuts:
 - A job's pieces are its steps, each once and in order. No piece but the first has a step that may
-  give up.
-- No cycle has both a conflict and a link between two pieces of one job. This covers finding each
-  step's records, the conflicts and the cycles, and `run` begins a batch with just those pieces.
-- So in whatever order whole pieces take effect, conflicts never make each of a ring of jobs go
-  before the next. By the usual theory, the records then equal a one-at-a-time run. That last
-  step, and that the locks make each piece take effect whole, are only tested.
-- Given the cycles, a job is cut at every place that no give-up follows and that none of them spans.
-  That each cycle is real, and that `run` makes all of those cuts, are only tested.
-- No step of an admitted batch meets a missing name or a value of the wrong kind, in any order of
-  the jobs, or after starting again from the ledger. That the ledger reads back from disk as it
-  was, that every job gets its turn, and that good batches are admitted are only tested. A value
-  can still outgrow memory.
-- Dividing two numbers gives the exact quotient, rounded toward zero, unless the divisor is zero.
-  A zero divisor gets no step stuck, and a job only ever gives up in its first piece. That a step
-  divides the right two numbers, and gives up just when a divisor is zero, are only tested.
-- No variable is dropped at a commit while a later step still reads its value. That the others are
-  dropped is only tested.
-- `add`, `raise` and `lower` give the exact sum, larger or smaller, or the value itself for a new
-  record. Two of one kind give the same in either order, or if they're combined first. A commit
-  applies the piece's part once, to the record as it is then. That the part is just what the piece's
-  steps contributed is only tested.
-- Joining two texts gives the bytes of one and then the other, though long ones share their memory.
-  Comparing and saving them are only tested.
-- The ledger, which is the store's state in memory, accepts a job's next piece and no other, so no
-  piece takes effect twice or out of order. A commit sets just what the piece wrote, and giving up
-  sets nothing and is only accepted from a first piece.
-- The ledger only finishes a batch when each job has given up or committed all of its pieces. It
-  doesn't begin one while another is open, or under the name of one that has finished. `run` only
-  takes a file for a batch that the store has if both the name and the file's SHA-256 match.
-- Two jobs only hold a record's lock at once if both read, both add, both raise or both lower, and
-  no job loses a lock to another. A job that releases a lock no longer holds it, unless it had asked
-  twice. Jobs get it in the order that they asked, and the first in line never waits for a lock
-  that it could share. That a piece releases all of its locks is only tested.
-- A run takes no further step while `--sync-every` pieces are waiting to be saved, and leaves none
-  waiting when it ends normally. Each piece that ends waits until the log has taken an entry. That
-  the entry has those pieces and is durable, and that a commit is only printed after that, are only
-  tested.
-- `show` prints no record from a ledger with an unfinished batch, unless it's given `--partial`.
+  give up, and a job only ever gives up in its first piece.
+- `run` never makes a cut that leaves a cycle with both a conflict and a link between two pieces of
+  one job. No step's record, no conflict and no cycle is overlooked.
+- So in whatever order whole pieces take effect, their conflicts never put jobs in a ring, such as
+  A before B and B before A. That the records then equal a one-at-a-time run is the usual theory,
+  and is only tested.
+- A job is cut everywhere, except before a step that counts as one that may give up, or within a
+  cycle that was found. That those reasons are real, and that `run` makes all of the other cuts,
+  are only tested.
 
-The proofs take the claims of Stet's own libraries as given, such as those for graphs and for large
-numbers. They don't say that the program never panics, or that a run ends.
+Proved of the steps:
+- Once `run` has admitted a batch, no step meets a missing name or a value of the wrong kind, in
+  any order of the jobs, or after resuming. That good batches are admitted is only tested.
+- Dividing two numbers gives the exact quotient, rounded toward zero, unless the divisor is zero.
+- `add`, `raise` and `lower` give the exact sum, the larger and the smaller of two numbers, or the
+  value itself for a new record. Two of one kind give the same in either order, or if they're
+  combined first. That each one reaches its record exactly once is only tested.
+- Joining two texts gives the bytes of one and then the other.
+- A commit keeps every variable that a later step reads.
+
+It's only tested that a step does that arithmetic and joining on the right values, and that a job
+gives up just when its `give up if` holds or a divisor is zero.
+
+Proved of a run:
+- The store accepts a job's next piece and no other, so no piece commits twice or out of order. A
+  commit sets just the records that it's handed, and giving up sets none.
+- A batch only finishes when each job has given up or committed all of its pieces. None begins
+  while another is unfinished, or under the name of one that has finished.
+- `run` only treats a file as a batch that the store has already if both the batch's name and the
+  file's SHA-256 match.
+- A lock only lets two jobs hold it at once if both read, both add, both raise or both lower. Jobs
+  get it in the order that they asked and keep it until they release it, and the first in line
+  never waits for a lock that it could share. That the engine uses the locks rightly, so that each
+  piece takes effect whole and every job gets its turn, is only tested.
+- A run takes no further step while `--sync-every` pieces are waiting to be saved, and leaves none
+  waiting when it ends normally.
+- `show` prints no record while a batch is unfinished, unless it's given `--partial`.
+
+All of these proofs are about the store's state in memory. That it's saved whole and reads back as
+it was, and that a commit is only printed once it's on disk, are only tested. So "exactly once,
+even after a kill" is tested, and not proved. The proofs don't say that the program never panics or
+runs out of memory, or that a run ends. They take the claims of Stet's own libraries as given, such
+as those for graphs and for large numbers.
 
 Checked at run time: every step's use of a record is under its lock, and each conflict in an
 explanation is between two jobs on one record, which one writes or which they use in different ways.
