@@ -1,6 +1,8 @@
 // These tests take the end off a store's log, as an incomplete copy or a bad sector would, and then
 // run the real main on it.
-import server/scenarios { CommandResult, read_file_bytes, run_command, write_file }
+import server/scenarios {
+  CommandResult, check_concurrent, power_loss, read_file_bytes, run_command, write_file,
+}
 import ./main
 
 const commands: List<Text> = ["status db", "show db", "resume db", "run db b1", "run db b4"]
@@ -52,5 +54,66 @@ test "a store that has lost two of its three batches is refused, again and again
     run_batch(3)
     lose_log_from(end_of_first, damage)
     for command in commands + commands { expect is_refusal(run_command(command)) }
+  })
+}
+
+// The store has the first `count` batches, whole, or else the command prints and runs nothing.
+fn expect_kept_or_refused(count: Int) {
+  fees = run_command("show db fees --partial")
+  if fees.exit_code == 0 {
+    expect fees.stdout == "{10 * count}\n"
+  } else {
+    for command in commands {
+      answer = run_command(command)
+      expect answer.exit_code == 3 and answer.stdout == ""
+    }
+  }
+}
+
+test "wherever the log loses its end, no earlier state is passed off as current" (
+  lost_bytes: u16,
+  damage: Damage,
+  is_busy: Bool,
+) with scenarios {
+  with_batches(() => {
+    for number in 1..=3 { run_batch(number) }
+    if is_busy {
+      write_file("long", "batch long\njob j\nset a = 1\nset b = 2")
+      expect run_command("run db long --stop-after 1").exit_code == 4
+    }
+
+    size = written_log().size
+    lose_log_from(size - Int(lost_bytes) % size, damage)
+    status = run_command("status db")
+    expect status.exit_code == 3 or status.stdout.count(" finished: ") == 3
+    expect_kept_or_refused(3)
+  })
+}
+
+test "whatever fails, a batch is protected once any command has said that it finished"
+    with scenarios {
+  asker = each("status db", "resume db", "run db b2")
+  with_batches(() => {
+    run_batch(1)
+    earlier = ["db/log.0", "db/log.1"].map(file => (copy file, read_file_bytes(file) else []))
+    first = simulate(() => run_command("run db b2"))
+
+    // No kill, power cut or failed write is taken for a loss.
+    second = run_command(asker)
+    expect second.exit_code == 0
+
+    power_loss()
+    if (first.stdout + second.stdout).contains("batch b2 finished") {
+      for (file, contents) in earlier { write_file(file, contents) }
+      expect_kept_or_refused(2)
+    }
+  })
+}
+
+test "a reader beside a run that's finishing isn't told that work is missing" with scenarios {
+  (first, second) = each(("run db b2", "show db"), ("show db", "run db b2"))
+  with_batches(() => {
+    run_batch(1)
+    check_concurrent(first, second, reads: ["status db"], busy: ["in use", "is unfinished"])
   })
 }
