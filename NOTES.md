@@ -26,6 +26,8 @@ None.
 9. Every quotient is the exact one, rounded toward zero.
 10. A divisor that comes to zero makes its job give up at that line. It never crashes the engine or
     leaves a batch unable to finish.
+11. A store never passes off a state from before a finished batch as current, within the limits that
+    README.md gives. No kill, power cut or reading beside a busy run is taken for such a loss.
 
 ## Other rules
 - A store runs one batch at a time. A cut is only safe among the jobs that it was worked out for,
@@ -41,8 +43,9 @@ None.
 - A value has no largest size, and a batch that has begun can't be abandoned. So a job whose value
   outgrows memory, as by squaring a number 40 times, can't finish, and its store takes no other
   batch.
-- A log that has lost its end gets no warning, since that looks like a power cut during a write.
-  The store opens as it was earlier, perhaps several batches ago.
+- If a run is killed just as its batch finishes, and the log then loses only the entry that says so,
+  the batch is shown as unfinished with no jobs left. None of its work is lost or done again.
+- If the receipts can't be written, `run` and `resume` exit with 3 and don't report the batch.
 - The log may grow during a batch, and only shrinks when one ends.
 - An explanation gives its whole cycle, however long. A ring of 3,000 transfers has a plan of 1 GB.
 - A piece that could share a record still waits behind one that asked earlier and can't.
@@ -65,7 +68,7 @@ None.
   steps, and leaves it unchanged. So does one from before division by a name, if the log holds a
   divisor that may be zero.
 - Records are never removed, and neither are the summaries of finished batches.
-- Damage in the log is refused, unless no sound entry follows it. Then the end is dropped, and
-  repeating the runs does that work again. Damage in a checkpoint is always refused.
+- Damage in the log is refused, unless no sound entry follows it. Then the end is dropped, and the
+  store is refused if that held a finished batch. Damage in a checkpoint is always refused.
 - `status` and `show` sync the log before they print, so they fail on a disk that can't sync. They
   also need both of its files, while `run` and `resume` replace the spare one if it's missing.

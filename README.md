@@ -31,8 +31,30 @@ A rejected cut is explained like this:
 
 The exit code is 0 on success, even if some jobs gave up. It's 1 if the batch or the request is
 refused, 2 for a wrong command line or an unreadable batch file, 3 if the store or the output
-failed or the store is in use, and 4 if `--stop-after` left the batch unfinished. A closed pipe, as
-after `--trace | head`, ends the command like a kill, with 141.
+failed or the store is in use or has lost work, and 4 if `--stop-after` left the batch unfinished. A
+closed pipe, as after `--trace | head`, ends the command like a kill, with 141.
+
+## If finished work is missing
+
+A store keeps its log in the files `log.0` and `log.1`, and lists its finished batches in a third,
+`receipts`. If the log has lost one of those batches, as through an incomplete copy or a bad sector,
+`run`, `resume`, `status` and `show` all exit with 3, run nothing and say what's gone:
+
+    chop: finished work is missing: the store's log has lost monday, tuesday. Restore the whole ...
+
+They refuse a store whose `receipts` are damaged too. There are two ways to go on:
+- Restore the whole folder from a good copy. One file may not be enough, since `run` and `resume`
+  tidy a damaged log as they open it.
+- Accept the earlier state, by removing the file `receipts`. `status` then shows what's left, and
+  the lost batches can be run again. That doesn't help a log that's itself refused as damaged.
+
+These losses can't be noticed:
+- The whole store was replaced by an older copy, or `receipts` was removed or replaced by an older
+  copy along with the log. So copy all of a store's files, while nothing is running.
+- The log has only lost work of a batch that hadn't finished. That looks like a power cut, and
+  `resume` or the same `run` does the work again.
+- The store has no `receipts` yet, because only earlier versions have written to it. Its next `run`
+  or `resume` adds them.
 
 ## Writing jobs
 
@@ -168,6 +190,8 @@ Proved of a run:
   piece takes effect whole and every job gets its turn, is only tested.
 - A run takes no further step while `--sync-every` pieces are waiting to be saved, and leaves none
   waiting when it ends normally.
+- A state passes the check against the receipts just when it has every batch that they list. That
+  the receipts are written in time, and that each command makes that check, are only tested.
 - `show` prints no record while a batch is unfinished, unless it's given `--partial`.
 
 All of these proofs are about the store's state in memory. That it's saved whole and reads back as
@@ -196,8 +220,8 @@ Only tested:
 - A batch with a zero divisor finishes, through simulated kills, power cuts and disk failures.
 - Stores from before `add`, `raise` and `lower`, and from before division by a name, open, and their
   batches resume.
-- A store that has a file missing or a byte wrong gives the right answer, or is refused. NOTES.md
-  has the exception, which is at the end of the log.
+- A store that has a file missing, a byte wrong or the end of its log lost has all of its finished
+  batches, or is refused. No kill, power cut, disk failure or busy run is taken for such a loss.
 - Reading a batch's file, the values that steps work out, and the output.
 
 ## Size
@@ -216,8 +240,8 @@ disk meanwhile, and one three times as long needs 1.5 GB. A larger `--sync-every
 
 `batch_syntax` reads `jobs`, and `admission` checks them. `conflicts`, `cycles` and `chopping` cut
 them, and `evidence` and `plan` explain that. `scheduler` runs the pieces under `locks` and commits
-them to the `ledger`, which `store` keeps in a write-ahead log. `runner` ties those together.
-`scratch` finds the variables that needn't be committed, and `passages` lets texts share memory.
+them to the `ledger`, which `store` keeps in a write-ahead log, with `receipts` beside it. `runner` ties
+those together. `scratch` finds the variables that needn't be committed, and `passages` lets texts share memory.
 `contributions` says what `add`, `raise` and `lower` do to a value.
 
 `conflict_graph` and `typing` define the terms that the claims use, and src/proofs has the lemmas.

@@ -127,7 +127,7 @@ fn damage_file(path: Str, damage: Damage) {
   }
 }
 
-// A log that has only lost its end isn't tried, since that looks like a power cut (NOTES.md).
+// A log that has only lost its end is tried in losses.tests.
 test "a damaged store gives the right answer, or says what's wrong with it" with scenarios {
   (earlier, file) = (each(0, 1), each(0, 1))
   damage = each(Damage.removed, :emptied, :wrong_byte(2), :wrong_byte(30), :wrong_byte(60))

@@ -1,7 +1,8 @@
 // These tests take the end off a store's log, as an incomplete copy or a bad sector would, and then
 // run the real main on it.
 import server/scenarios {
-  CommandResult, check_concurrent, power_loss, read_file_bytes, run_command, write_file,
+  CommandResult, check_concurrent, power_loss, read_file_bytes, remove_file, run_command,
+  write_file,
 }
 import ./main
 
@@ -27,16 +28,27 @@ fn written_log() -> List<u8> {
   log
 }
 
+fn copy_log() -> List<List<u8>> {
+  [0, 1].map(file => read_file_bytes("db/log.{file}") else panic("it has both files"))
+}
+
+fn put_back(log: [List<u8>]) {
+  for file, contents in log { write_file("db/log.{file}", contents) }
+}
+
 type Damage = cut | overwritten(by: u8)
 
-fn lose_log_from(start: Size, damage: Damage) {
-  var log = written_log()
+fn damaged(take contents: List<u8>, start: Size, damage: Damage) -> List<u8> {
   match damage {
-    :cut => log.truncate(start)
-    :overwritten(filler) => for edit byte in log[start..] { byte = filler }
+    :cut => contents.truncate(start)
+    :overwritten(filler) => for edit byte in contents[start..] { byte = filler }
   }
 
-  write_file("db/log.0", log)
+  contents
+}
+
+fn lose_log_from(start: Size, damage: Damage) {
+  write_file("db/log.0", damaged(written_log(), start, damage))
 }
 
 fn is_refusal(answer: CommandResult) -> Bool {
@@ -95,7 +107,7 @@ test "whatever fails, a batch is protected once any command has said that it fin
   asker = each("status db", "resume db", "run db b2")
   with_batches(() => {
     run_batch(1)
-    earlier = ["db/log.0", "db/log.1"].map(file => (copy file, read_file_bytes(file) else []))
+    earlier = copy_log()
     first = simulate(() => run_command("run db b2"))
 
     // No kill, power cut or failed write is taken for a loss.
@@ -104,7 +116,7 @@ test "whatever fails, a batch is protected once any command has said that it fin
 
     power_loss()
     if (first.stdout + second.stdout).contains("batch b2 finished") {
-      for (file, contents) in earlier { write_file(file, contents) }
+      put_back(earlier)
       expect_kept_or_refused(2)
     }
   })
@@ -115,5 +127,76 @@ test "a reader beside a run that's finishing isn't told that work is missing" wi
   with_batches(() => {
     run_batch(1)
     check_concurrent(first, second, reads: ["status db"], busy: ["in use", "is unfinished"])
+  })
+}
+
+test "the lost batches are named, and an operator can go on without them" with scenarios {
+  stderr = "chop: finished work is missing: the store's log has lost b2, b3. "
+    + "Restore the whole store, or remove its file `receipts` to go on with what's left\n"
+  with_batches(() => {
+    run_batch(1)
+    end_of_first = written_log().size
+    run_batch(2)
+    run_batch(3)
+    lose_log_from(end_of_first, :cut)
+    expect run_command("status db") == CommandResult { exit_code: 3, stderr }
+
+    remove_file("db/receipts")
+    expect run_command("show db fees") == CommandResult { stdout: "10\n" }
+    for number in 2..=4 { run_batch(number) }
+    expect run_command("show db fees") == CommandResult { stdout: "40\n" }
+  })
+}
+
+test "a refused store works again once both files of its log are put back" with scenarios {
+  with_batches(() => {
+    run_batch(1)
+    end_of_first = written_log().size
+    run_batch(2)
+    whole = copy_log()
+    lose_log_from(end_of_first, each(Damage.cut, :overwritten(0xff)))
+    expect is_refusal(run_command("run db b3"))
+
+    put_back(whole)
+    run_batch(3)
+    expect run_command("show db fees") == CommandResult { stdout: "30\n" }
+  })
+}
+
+test "a store that has lost its whole log isn't taken for a new one" with scenarios {
+  with_batches(() => {
+    run_batch(1)
+    for file in ["db/log.0", "db/log.1"] { remove_file(file) }
+    for command in commands { expect is_refusal(run_command(command)) }
+    expect read_file_bytes("db/log.0") is none
+  })
+}
+
+test "receipts that have lost their own end don't hide a loss" (lost_bytes: u8, damage: Damage)
+    with scenarios {
+  with_batches(() => {
+    run_batch(1)
+    end_of_first = written_log().size
+    run_batch(2)
+    lose_log_from(end_of_first, :cut)
+
+    receipts = read_file_bytes("db/receipts") else panic("a batch has finished")
+    start = max(receipts.size - Int(lost_bytes), 0)
+    write_file("db/receipts", damaged(receipts, start, damage))
+    expect_kept_or_refused(2)
+  })
+}
+
+// The last version without division by a name wrote these, and stopped in the middle of a batch.
+const old_log: [u8] = embed "../test/old_division/log.0"
+const old_spare: [u8] = embed "../test/old_division/log.1"
+
+test "an earlier version's store is protected from the next batch that it finishes" with scenarios {
+  with_batches(() => {
+    put_back([old_log, old_spare])
+    expect run_command("status db").exit_code == 0
+    expect run_command("resume db").exit_code == 0
+    put_back([old_log, old_spare])
+    for command in commands { expect is_refusal(run_command(command)) }
   })
 }

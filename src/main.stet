@@ -8,6 +8,7 @@ import ./admission { Inadmissible }
 import ./batch_syntax { SyntaxError, parse_batch }
 import ./ledger { BatchId, Ledger }
 import ./plan { describe_plan }
+import ./receipts { Loss }
 import ./reports { describe_record, describe_status, describe_summary }
 import ./runner { Refusal, RunOptions, drive, submit }
 import ./store { Store, has_store, read_ledger }
@@ -53,6 +54,7 @@ fn main() -> u8 {
       Refusal(refusal) => report(:refused, refusal.message())
       SyntaxError(mistake) => report(:refused, "line {mistake.line}: {mistake.message}")
       Inadmissible(step) => report(:refused, "line {step.line}: {step.problem.message()}")
+      Loss(loss) => report(:store_failed, loss.message())
       error.Error(cause) => report(:store_failed, describe_store_error(cause))
       io.Error(cause) => report(:store_failed, cause.unquoted())
     }

@@ -5,6 +5,7 @@ import io
 import server/wal { BlockingLog }
 import ./chopping { ChoppedJob }
 import ./ledger { BatchId, Ledger, PieceEnd }
+import ./receipts { Receipts, receipts_file }
 import ./scheduler { Scheduler, Turn }
 import ./typing { Typing }
 import ./unsaved { Unsaved }
@@ -24,6 +25,7 @@ Entry is Bytes { is_saved = true }
 // the order that they ended: a crash never keeps a piece and loses one whose writes it read.
 // After any failure the two may differ in other ways, so drop the Store.
 pub unique type Store {
+  folder: Path,
   log: BlockingLog,
   pub readonly ledger: Ledger,
   unsaved: Unsaved = Unsaved(),
@@ -31,16 +33,31 @@ pub unique type Store {
 
 // Creates the store if it's missing, and keeps other writers out.
 pub fn Store.open(folder: Path) -> Store {
+  _ = read_receipts(folder)  // A store that has lost its whole log mustn't be given a new one.
   var ledger = Ledger()
   log = wal.open_blocking(folder, log_name, record => replay(edit ledger, record))
-  Store { log, ledger }
+
+  // Another run may have added to them before the log was ours, or been killed before it could.
+  receipts = read_receipts(folder)
+  receipts.check(ledger)
+  store = Store { folder, log, ledger }
+  if receipts != Receipts.of(store.ledger) { store.save_receipts() }
+  store
+}
+
+fn read_receipts(folder: Path) -> Receipts {
+  receipts = Receipts.read(folder)
+  if not has_log(folder) { receipts.check(Ledger()) }
+  receipts
 }
 
 // The log takes turns between two files, so either may have all of the records.
 fn log_files(folder: Path) -> [Path; 2] { ["{folder}/{log_name}.0", "{folder}/{log_name}.1"] }
 
+fn has_log(folder: Path) -> Bool { log_files(folder).any(file => io.exists(file)) }
+
 // Whether there's a store there, even a damaged one.
-pub fn has_store(folder: Path) -> Bool { log_files(folder).any(file => io.exists(file)) }
+pub fn has_store(folder: Path) -> Bool { has_log(folder) or io.exists(receipts_file(folder)) }
 
 fn replay(edit ledger: Ledger, record: [u8]) -> Bool {
   entry = bytes.try_decode<Entry>(record) else return false
@@ -95,8 +112,16 @@ pub fn Store.save(edit self) {
 // A checkpoint is only made here, when the ledger no longer holds the batch's steps.
 pub fn Store.finish(edit self) {
   @save()
+  @save_receipts()  // A reader may report the batch as soon as the log says that it's finished.
   @record(:finished)
+  @save_receipts()
   @log.checkpoint_if_due(put => put(bytes.encode(Entry.snapshot(@ledger))))
+}
+
+fn Store.save_receipts(self) {
+  // On a full disk, the log may have replayed entries that it couldn't make durable.
+  if not @log.is_ok() { fail io.error(@folder, :full) }
+  Receipts.of(@ledger).save(@folder)
 }
 
 // The entry is applied first, so that the log never gets one that a replay would refuse.
@@ -108,8 +133,10 @@ fn Store.record(edit self, take entry: Entry) {
 
 // Reads a store without changing it, even while a batch is running.
 pub fn read_ledger(folder: Path) -> Ledger {
+  receipts = read_receipts(folder)  // They come first, since a run may finish a batch meanwhile.
   var ledger = Ledger()
   wal.read(folder, log_name, record => replay(edit ledger, record))
+  receipts.check(ledger)
 
   // A writer may have been killed before its sync. What we show has to survive a power cut.
   for file in log_files(folder) { io.sync(file) }
