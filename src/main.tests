@@ -352,3 +352,29 @@ test "the trace shows the pieces interleaving and waiting for locks" with scenar
       == printed("{trace}\n{night_summary}")
   })
 }
+
+test "a carriage return can't hide a step in a comment" with scenarios {
+  (source, line) = each(
+    ("batch mixed\njob j\n  set a = 1 # note\r  give up if a == 1\n", 3),
+    ("batch mac # tonight\rjob j\r  set a = 1\r", 1),
+  )
+  with_tool(() => {
+    write_file("jobs", source)
+    expect run_command(each("plan jobs", "run db jobs"))
+      == refusal("line {line}: a carriage return doesn't end a comment, so use a line feed")
+  })
+}
+
+test "other carriage returns are harmless" with scenarios {
+  source = "batch crlf # tonight\r\njob kept\r\n  set a = 1 # note\r \t\r\n"
+    + "  set t = \"no. #1\rtwo\"\r\njob quits\r\n  set b = 2 # note\r\n  give up if b == 2 # last\r"
+  summary = """
+    batch crlf finished: 1 job done, 1 gave up, 2 pieces committed
+      job quits gave up at line 7
+    """
+  with_tool(() => {
+    write_file("jobs", source)
+    expect run_command("run db jobs") == printed_by_new_store(summary)
+    expect run_command("show db") == printed("a = 1\nt = \"no. #1\rtwo\"")
+  })
+}
