@@ -59,6 +59,8 @@ None.
 - Pieces commit one by one, and are synced to disk in groups of 1,000, or of `--sync-every`. A
   kill loses at most the latest group, whole, and those pieces run again. No piece is said to have
   committed or given up before its sync. A trace may show the earlier steps of one that's then lost.
+- If an earlier version began a batch with a step hidden in a comment, `run` now refuses its file,
+  and `resume` finishes it as it was read then.
 - A second `run` or `resume` on a store that's in use fails at once. `status` and `show` can read
   it meanwhile, though rarely they too say that it's in use.
 - `plan` doesn't look at a store, so it doesn't notice a missing record or a wrong kind.

@@ -75,6 +75,9 @@ records that a step reads and writes are the ones that it names.
 - Numbers are whole and of any size, with `+`, `-`, `*`, `/` and parentheses. `*` and `/` bind
   equally and go from left to right. Division rounds toward zero, so `7 / -2` is -3.
 - A text may hold `{name}`, and the escapes `\n`, `\"`, `\\` and `\{`.
+- Outside a text, `#` begins a comment. Lines end with LF or CRLF. A lone carriage return looks like
+  a line's end in some editors, so a file is refused if a comment goes on after one with anything
+  but spaces, tabs or more carriage returns.
 - `==`, `!=`, `<`, `<=`, `>` and `>=` compare two numbers, or two texts by their bytes.
 - A job may only read a record that's in the store already, or that it has changed itself. A
   record stays a number or stays a text. `run` refuses a batch that breaks these rules before any of

@@ -5,6 +5,7 @@ import ./expression_syntax { name_letters, parse_expression, parse_name }
 import ./jobs { Action, Batch, Comparison, Job, Step }
 
 const title_letters = ascii_set_where(c => name_letters.has(c) or c == '-')
+const blanks = ascii_set(" \t\r")
 
 pub data SyntaxError { line: Int, message: Text }
 
@@ -17,6 +18,13 @@ pub fn parse_batch(source: Str) -> Batch {
   var parser = Parser {}
   for index, text in source.trim_prefix("\u{feff}").lines() {
     line = index + 1
+    if hides_a_line(text) {
+      fail SyntaxError {
+        line,
+        message: "a carriage return doesn't end a comment, so use a line feed",
+      }
+    }
+
     var input = scan.new(text, scan.Comments { line: "#" })
     if input.skip_to_token() is none { continue }
     parser.parse_line(edit input, line) catch ParseError(e) {
@@ -35,6 +43,25 @@ pub fn parse_batch(source: Str) -> Batch {
   }
 
   Batch { name, jobs }
+}
+
+// An editor may show what follows a carriage return as a new line, though it's still in a comment.
+fn hides_a_line(line: [u8]) -> Bool {
+  if not line.has('\r') { return false }
+  (_, some(rest)) = comment_in(line).cut('\r') else return false
+  not rest.all(byte => blanks.has(byte))
+}
+
+// A comment begins at the first # that's outside a text.
+fn comment_in(line: [u8]) -> [u8] {
+  var is_in_text = false, is_escaped = false
+  for at, byte in line {
+    if byte == '#' and not is_in_text { return line[at..] }
+    if byte == '"' and not is_escaped { is_in_text = not is_in_text }
+    is_escaped = byte == '\\' and not is_escaped
+  }
+
+  []
 }
 
 fn Parser.parse_line(edit self, edit input: Scanner, line: Int) {
