@@ -88,3 +88,21 @@ test "a report that many jobs extend through a variable isn't saved once per job
   expect read_ledger("db").records["report"].plain_text().size == 5000
   expect io.list("db").sum(entry => entry.stat.size) < 200_000
 }
+
+// Stops before the report's last line. Returns the store's size, and how many variables it has.
+fn cost_of_drafts(folder: Path, draft: fn(Int) -> Text) -> (Int, Int) {
+  steps =
+    List.filled_by(500, n => "let {draft(n)} = \"\{report}0123456789\"\nset report = {draft(n)}\n")
+  var store = Store.open(folder)
+  var scheduler = store.start("batch b\njob j\nset report = \"\"\n{steps.join("")}")
+  while store.unsaved_count() < 1000 { _ = store.take_turn(edit scheduler) }
+  store.save()
+  (io.list(folder).sum(entry => entry.stat.size), read_ledger(folder).open_jobs()[0].variables.size)
+}
+
+test "a variable for each line of a report costs about as much as one for all" {
+  (plain_bytes, _) = cost_of_drafts("plain", _ => "draft")
+  (numbered_bytes, variables) = cost_of_drafts("numbered", n => "draft.{n}")
+  expect numbered_bytes < plain_bytes * 3 / 2
+  expect variables == 1
+}

@@ -38,3 +38,8 @@ expect_report 'newest first' 'job j' 'set report = "LINE{report}"' ''
 expect_report 'one piece' 'job j' 'set report = "{report}LINE"' 'give up if 1 == 2'
 expect_report 'many jobs' '' 'job j@|let old = report|set report = "{old}LINE"' ''
 expect_report 'checked' '' 'job j@|give up if report == "closed"|set report = "{report}LINE"' ''
+
+# These would take hundreds of gigabytes if each draft were kept.
+ulimit -f 1000000
+drafts='let draft.@ = "{report}LINE"|set report = draft.@'
+expect_report 'numbered drafts' 'job j' "$drafts" ''
