@@ -136,6 +136,24 @@ test "a piece commits just the variables whose values a later piece reads" (seed
   }
 }
 
+test "after any turn, a job holds just the values that it will read again" (seed: u32) {
+  story = Story.from_seed(seed, max_jobs: 4, max_steps: 12)
+  var ledger = Ledger()
+  _ = run(edit ledger, story.opening_source())
+  begin(edit ledger, "story", chop_all(parse_batch(story.source()).jobs))
+  var scheduler = Scheduler(ledger)
+  while not scheduler.is_done() {
+    job = scheduler.take_turn(edit ledger).job
+    progress = ledger.open_jobs()[job]
+    start = progress.job.pieces[..progress.pieces_done].sum(piece => piece.size)
+    expect progress.variables.keys().sorted() == story.handed_on(job, 0, start)
+    if scheduler.attempts.get(job) is some(attempt) {
+      expect attempt.changes.variables.keys().sorted()
+        == story.handed_on(job, start, start + attempt.steps_done)
+    }
+  }
+}
+
 test "generated batches have both cuts and cycles, and slips get some of them refused" {
   var verdicts = List<Verdict>(), refused = 0
   for seed in u32(0)..100 {

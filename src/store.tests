@@ -3,6 +3,7 @@ import system { FakeDisk }
 import ./batch_syntax { parse_batch }
 import ./chopping { chop_all }
 import ./sketches { Sketch }
+import ./stories { Story }
 
 with Fs, Disk, FileInfo, FileControl = FakeDisk.new()
 
@@ -69,6 +70,30 @@ test "however the pieces are grouped, each save reads back as the ledger" (seed:
       store.save()
       expect read_ledger("db") == store.ledger
     }
+  }
+}
+
+test "a save has no variable that won't be read again, and reads back as the ledger" (
+  seed: u32,
+  group: u8,
+) {
+  story = Story.from_seed(seed, max_jobs: 4, max_steps: 12)
+  var store = Store.open("db")
+  store.run(story.opening_source())
+  var scheduler = store.start(story.source())
+  while not scheduler.is_done() {
+    _ = store.take_turn(edit scheduler)
+    if store.unsaved_count() <= group % 16 and not scheduler.is_done() { continue }
+    for end in store.unsaved.ends {
+      :committed(changes) = end.ending else continue
+      progress = store.ledger.open_jobs()[end.job]
+      steps_done = progress.job.pieces[..progress.pieces_done].sum(piece => piece.size)
+      needed = story.handed_on(end.job, 0, steps_done)
+      expect changes.variables.all((variable, _) => needed.has(variable))
+    }
+
+    store.save()
+    expect read_ledger("db") == store.ledger
   }
 }
 
