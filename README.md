@@ -175,7 +175,7 @@ Proved of the steps:
   value itself for a new record. Two of one kind give the same in either order, or if they're
   combined first. That each one reaches its record exactly once is only tested.
 - Joining two texts gives the bytes of one and then the other.
-- A commit keeps every variable that a later step reads.
+- No variable is forgotten while a later step still reads it. That the others are is only tested.
 
 It's only tested that a step does that arithmetic and joining on the right values, and that a job
 gives up just when its `give up if` holds or a divisor is zero.
@@ -239,12 +239,15 @@ Building one report by 100,000 appends takes about a second. But each sync saves
 value that has changed, and the log only shrinks when a batch ends. So that report needs 170 MB of
 disk meanwhile, and one three times as long needs 1.5 GB. A larger `--sync-every` needs less.
 
+A variable's value is dropped after the last step that reads it. So a variable for each line of a
+report costs about as much as one for all of them.
+
 ## The code
 
 `batch_syntax` reads `jobs`, and `admission` checks them. `conflicts`, `cycles` and `chopping` cut
 them, and `evidence` and `plan` explain that. `scheduler` runs the pieces under `locks` and commits
 them to the `ledger`, which `store` keeps in a write-ahead log, with `receipts` beside it. `runner` ties
-those together. `scratch` finds the variables that needn't be committed, and `passages` lets texts share memory.
+those together. `scratch` finds where a variable can be forgotten, and `passages` lets texts share memory.
 `contributions` says what `add`, `raise` and `lower` do to a value.
 
 `conflict_graph` and `typing` define the terms that the claims use, and src/proofs has the lemmas.

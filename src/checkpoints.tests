@@ -1,6 +1,6 @@
 // These tests kill the real main, cut its power and fail its disk while it replaces its log with a
 // checkpoint, and damage its files on either side of one. A checkpoint takes 4 MiB of log, so a
-// batch hands that much on in a variable.
+// batch hands that much on in a variable, across a sync.
 import server/scenarios {
   CommandResult, check_concurrent, power_loss, read_file_bytes, remove_file, run_command,
   write_file,
@@ -15,6 +15,8 @@ const opening = """
   job quit
     give up if 1 == 1
   """
+
+const run_bulky = "run db bulky --sync-every 3"
 
 // A piece that's lost or repeated changes `digits`.
 fn bulky_batch(digit: Int) -> Text {
@@ -35,7 +37,7 @@ fn with_checkpoints(earlier: Int, scene: fn()) {
     expect run_command("run db opening").exit_code == 0
     for digit in 1..=earlier {
       write_file("bulky", bulky_batch(digit))
-      expect run_command("run db bulky").exit_code == 0
+      expect run_command(run_bulky).exit_code == 0
     }
 
     write_file("bulky", bulky_batch(earlier + 1))
@@ -62,7 +64,7 @@ fn expect_whole_batches(count: Int) {
 test "each bulky batch ends in a checkpoint, which drops its filler" with scenarios {
   earlier = each(0, 1)
   with_checkpoints(earlier, () => {
-    expect run_command("run db bulky").exit_code == 0
+    expect run_command(run_bulky).exit_code == 0
     sizes = ["db/log.0", "db/log.1"].map(file => read_file_bytes(file)?.size else 0)
     expect sizes.sum() < 10_000
     expect_whole_batches(earlier + 1)
@@ -72,10 +74,8 @@ test "each bulky batch ends in a checkpoint, which drops its filler" with scenar
 test "whatever fails around a checkpoint, no batch is lost or run again" with scenarios {
   earlier = each(0, 1)
   with_checkpoints(earlier, () => {
-    first = simulate(() => run_command("run db bulky"))
-    if not first.stdout.contains(" finished: ") {
-      expect run_command("run db bulky").exit_code == 0
-    }
+    first = simulate(() => run_command(run_bulky))
+    if not first.stdout.contains(" finished: ") { expect run_command(run_bulky).exit_code == 0 }
 
     power_loss()
     expect_whole_batches(earlier + 1)
@@ -85,10 +85,10 @@ test "whatever fails around a checkpoint, no batch is lost or run again" with sc
 
 test "a checkpoint that was cut short doesn't spoil the next one" with scenarios {
   with_checkpoints(0, () => {
-    _ = simulate(only: [:crash, :power_loss], () => run_command("run db bulky"))
-    expect run_command("run db bulky").exit_code == 0
+    _ = simulate(only: [:crash, :power_loss], () => run_command(run_bulky))
+    expect run_command(run_bulky).exit_code == 0
     write_file("bulky", bulky_batch(2))
-    expect run_command("run db bulky").exit_code == 0
+    expect run_command(run_bulky).exit_code == 0
     power_loss()
     expect_whole_batches(2)
   })
@@ -96,7 +96,7 @@ test "a checkpoint that was cut short doesn't spoil the next one" with scenarios
 
 test "what `status` printed after a kill in a checkpoint survives a power cut" with scenarios {
   with_checkpoints(each(0, 1), () => {
-    _ = simulate(only: [:crash], () => run_command("run db bulky"))
+    _ = simulate(only: [:crash], () => run_command(run_bulky))
     shown = run_command("status db")
     expect shown.exit_code == 0
     power_loss()
@@ -105,8 +105,7 @@ test "what `status` printed after a kill in a checkpoint survives a power cut" w
 }
 
 test "a checkpoint doesn't mislead a command that runs at the same time" with scenarios {
-  (first, second) =
-    each(("run db bulky", "run db bulky"), ("run db bulky", "show db"), ("show db", "run db bulky"))
+  (first, second) = each((run_bulky, run_bulky), (run_bulky, "show db"), ("show db", run_bulky))
   with_checkpoints(each(0, 1), () => check_concurrent(first, second, reads: ["show db"], busy: [
     "in use", "is unfinished",
   ]))

@@ -2,6 +2,7 @@
 // batches have finished. A running batch and a replayed log both change it through these methods.
 import bytes { Bytes }
 import ./chopping { ChoppedJob }
+import ./scratch { Scratch, forget, is_scratch_of }
 import ./values { Value }
 
 // `digest` is a hash of the batch's file, to tell a repeated command from a reused name.
@@ -20,6 +21,12 @@ pub data Progress {
   pieces_done: Size = 0,
   gave_up_at: Int? = none,
   variables: Map<Text, Value> = Map(),
+  scratch: Scratch = Scratch {},
+}
+
+// The variables whose earlier values are no use once this piece has committed.
+pub fn Progress.spent_by(self, piece: Size) -> List<Text> {
+  @scratch.spent_by(piece, @job.pieces[piece].size)
 }
 
 pub fn Progress.is_over(self) -> Bool {
@@ -83,13 +90,16 @@ pub fn Ledger.begin(edit self, id: BatchId, take jobs: List<ChoppedJob>) {
       and batch.id == id
       and batch.jobs.size == (old jobs).size
       and every number, each in batch.jobs {
-        each.job == (old jobs)[number] and each.pieces_done == 0 and each.gave_up_at is none
+        each.job == (old jobs)[number]
+          and each.pieces_done == 0
+          and each.gave_up_at is none
+          and is_scratch_of(each.scratch, each.job)
       }
   }
 
   if @open is not none or @finished.has(id.name) { fail OutOfTurn {} }
   var progress = List<Progress>()
-  for job in take jobs { progress.push(Progress { job }) }
+  for job in take jobs { progress.push(Progress { scratch: Scratch(job), job }) }
   @open = OpenBatch { id, jobs: progress }
 }
 
@@ -142,6 +152,7 @@ pub fn Ledger.end_piece(edit self, end: PieceEnd) {
     }
     :committed(changes) => {
       overlay(edit @records, changes.records)
+      forget(edit progress.variables, progress.spent_by(end.piece))
       overlay(edit progress.variables, changes.variables)
       progress.pieces_done += 1
     }
@@ -149,12 +160,17 @@ pub fn Ledger.end_piece(edit self, end: PieceEnd) {
 }
 
 pub spec fn has_advanced(was: Progress, now: Progress, ending: Ending) -> Bool {
-  identical(now.job, was.job) and match ending {
+  identical(now.job, was.job) and identical(now.scratch, was.scratch) and match ending {
     :gave_up(line) =>
       now.gave_up_at == line and now.pieces_done == 0 and identical(now.variables, was.variables)
     :committed(changes) => now.gave_up_at is none
       and now.pieces_done == was.pieces_done + 1
-      and is_overlay(now.variables, changes.variables, was.variables)
+      and every name: Text {
+        is_spent = was.scratch.spends(was.pieces_done, was.job.pieces[was.pieces_done].size, name)
+        now.variables.get(name)
+          == (changes.variables.get(name)
+            else if is_spent { none } else { was.variables.get(name) })
+      }
   }
 }
 

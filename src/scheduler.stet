@@ -11,7 +11,7 @@ import ./expressions { Expression, Kinds, Name, Stuck }
 import ./jobs { Mode, Step, footprint }
 import ./ledger { Changes, Ending, Ledger, PieceEnd, Progress, has_advanced, is_overlay }
 import ./locks { Lock }
-import ./scratch { Scratch, is_needed, is_scratch_of, scratch_variables }
+import ./scratch { forget, is_needed, is_scratch_of }
 import ./typing { Typing, is_typed, scope_after, scope_at }
 import ./values { Kind, Value }
 
@@ -24,10 +24,8 @@ type Attempt {
   changes: Changes = Changes {},
 }
 
-// `scratch` has an item for each job. `ready` has the jobs that can take a turn, and any order of
-// them is safe.
+// `ready` has the jobs that can take a turn, and any order of them is safe.
 pub type Scheduler {
-  scratch: List<Scratch>,
   locks: Map<Text, Lock> = Map(),
   attempts: Map<Size, Attempt> = Map(),
   ready: Deque<Size> = Deque(),
@@ -66,26 +64,33 @@ spec fn is_supplied(
 pub spec fn can_go_on(ledger: Ledger, typing: Typing) -> Bool {
   typing.allows(ledger.records) and every progress in ledger.open_jobs() {
     typing.admits(progress.job.steps(), progress.job.steps().size)
+      and is_scratch_of(progress.scratch, progress.job)
       and is_supplied(progress, 0, Changes {}, ledger.records, typing)
   }
 }
 
 // So do the pieces that are under way. It doesn't matter which jobs are ready, or in what order.
 pub spec fn Scheduler.is_typed(self, ledger: Ledger, typing: Typing) -> Bool {
-  can_go_on(ledger, typing) and @knows_scratch(ledger) and every job, attempt in @attempts {
+  can_go_on(ledger, typing) and every job, attempt in @attempts {
     ledger.open_jobs().get(job) is some(progress) and attempt.fits(progress, ledger.records, typing)
   }
-}
-
-spec fn Scheduler.knows_scratch(self, ledger: Ledger) -> Bool {
-  @scratch.size == ledger.open_jobs().size
-    and every job, progress in ledger.open_jobs() { is_scratch_of(@scratch[job], progress.job) }
 }
 
 spec fn Attempt.fits(self, progress: Progress, records: Map<Text, Value>, typing: Typing) -> Bool {
   typing.allows(@changes.records)
     and is_supplied(progress, @steps_done, @changes, records, typing)
     and shares_only_numbers(@needs, typing)
+    and @replaces_spent(progress)
+}
+
+// The commit will forget what these steps have spent. If any of it is read later, it was set again.
+spec fn Attempt.replaces_spent(self, progress: Progress) -> Bool {
+  every variable: Text {
+    if progress.scratch.spends(progress.pieces_done, @steps_done, variable)
+        and is_needed(progress.job.steps(), position_of(progress, @steps_done), variable) {
+      @changes.variables.has(variable)
+    }
+  }
 }
 
 pub fn Scheduler.new(ledger: Ledger) -> Scheduler {
@@ -93,10 +98,7 @@ pub fn Scheduler.new(ledger: Ledger) -> Scheduler {
     if can_go_on(ledger, typing) { result.is_typed(ledger, typing) }
   }
 
-  var scheduler = Scheduler {
-    scratch: ledger.open_jobs().map(progress => scratch_variables(progress.job)),
-  }
-
+  var scheduler = Scheduler {}
   for job, progress in ledger.open_jobs() {
     if not progress.is_over() { scheduler.ready.push_back(job) }
   }
@@ -189,13 +191,15 @@ fn Scheduler.run_next_step(edit self, job: Size, piece: Size, edit ledger: Ledge
   }
 
   gives_up = view.run(step, edit attempt.changes)
+  spec ran = attempt.changes
+  forget(edit attempt.changes.variables, progress.scratch.spent_at(piece, attempt.steps_done))
   attempt.steps_done += 1
   prove every typing: Typing {
     if (old self).is_typed(old ledger, typing) and not gives_up {
       attempt.fits(progress, ledger.records, typing)
     }
   } by {
-    step_keeps_types(progress, before, attempt, ledger.records, typing)
+    step_keeps_types(progress, before, ran, attempt, ledger.records, typing)
   }
 
   if not gives_up and attempt.steps_done < steps.size {
@@ -204,7 +208,6 @@ fn Scheduler.run_next_step(edit self, job: Size, piece: Size, edit ledger: Ledge
   }
 
   spec finished = attempt
-  drop_scratch(edit attempt.changes, piece, @scratch[job])
   Attempt { needs, changes, .. } = @attempts.swap_remove(job) else panic("it has just run")
   ending: Ending = if gives_up {
     :gave_up(line)
@@ -284,13 +287,6 @@ spec fn settled_value(
   value = try changes.records.get(record)
   some(:contribute(contribution)) = needs.get(record) else return value
   contribution.apply(records.get(record), value)
-}
-
-fn drop_scratch(edit changes: Changes, piece: Size, scratch: Scratch) {
-  claim only_drops_scratch(old changes, changes, piece, scratch)
-  claim identical(changes.records, (old changes).records)
-
-  changes.variables.retain((variable, _) => not scratch.has((piece, copy variable)))
 }
 
 fn Scheduler.release(edit self, job: Size, record: Str) {

@@ -1,7 +1,8 @@
-// Finds the variables whose values are only used in the piece that sets them. They aren't
-// committed, since each may be a copy of a whole report.
+// Finds the last step that uses each value of a variable. The value is forgotten there, since it
+// may be a copy of a whole report.
 import ./chopping { ChoppedJob, piece_is_in_place }
 import ./jobs { Step }
+import ./values { Value }
 
 // Whether a step from `at` on reads the value that the variable has there.
 pub spec fn is_needed(steps: [Step], at: Int, variable: Text) -> Bool {
@@ -12,44 +13,82 @@ pub spec fn is_needed(steps: [Step], at: Int, variable: Text) -> Bool {
     or (not steps[at].assigns(variable) and is_needed(steps, at + 1, variable))
 }
 
-// Variables, each with the number of a piece after which its value isn't read.
-pub type Scratch = Set<(Size, Text)>
+// The variables whose values a step is the last to use, by its piece and its place in that piece.
+pub data Scratch { spent: Map<(Size, Size), List<Text>> = Map() }
+
+pub fn Scratch.spent_at(self, piece: Size, index: Size) -> [Text] {
+  if @spent.get((piece, index)) is some(variables) { variables } else { [] }
+}
+
+// Whether one of the piece's first `count` steps is the last to use a value of the variable.
+pub spec fn Scratch.spends(self, piece: Size, count: Int, variable: Text) -> Bool {
+  any index in 0..count { @spent_at(piece, index).has(variable) }
+}
+
+pub fn Scratch.spent_by(self, piece: Size, count: Size) -> List<Text> {
+  claim every variable: Text { result.has(variable) == @spends(piece, count, variable) }
+
+  var variables = List<Text>()
+  for index in 0..count {
+    invariant every variable: Text { variables.has(variable) == @spends(piece, index, variable) }
+
+    variables.extend(@spent_at(piece, index))
+  }
+
+  variables
+}
 
 pub spec fn is_scratch_of(scratch: Scratch, job: ChoppedJob) -> Bool {
-  every piece: Size, variable: Text {
-    if scratch.has((piece, variable)) {
-      not is_needed(job.steps(), job.start_of(piece + 1), variable)
+  every piece: Size, index: Size, variable: Text {
+    if scratch.spent_at(piece, index).has(variable) {
+      not is_needed(job.steps(), job.start_of(piece) + index + 1, variable)
     }
   }
 }
 
-pub fn scratch_variables(job: ChoppedJob) -> Scratch {
+pub fn Scratch.new(job: ChoppedJob) -> Scratch {
   claim is_scratch_of(result, job)
 
-  var scratch = Scratch(), needed = Set<Text>()
+  var scratch = Scratch {}, needed = Set<Text>()
   for piece, steps in reverse job.pieces {
     invariant is_scratch_of(scratch, job)
     invariant every variable: Text {
       if is_needed(job.steps(), job.start_of(piece), variable) { needed.has(variable) }
     }
 
-    for step in steps {
-      if step.action is :set_variable(variable, _) and not needed.has(variable) {
-        scratch.add((piece, copy variable))
-      }
-    }
-
     proof piece_is_in_place(job, piece, 0)
     for index, step in reverse steps {
+      invariant is_scratch_of(scratch, job)
       invariant every variable: Text {
         if is_needed(job.steps(), job.start_of(piece) + index, variable) { needed.has(variable) }
       }
 
       proof piece_is_in_place(job, piece, index)
-      if step.action is :set_variable(variable, _) { _ = needed.swap_remove(variable) }
-      needed.extend(step.variables_read())
+      reads = step.variables_read()
+      var spent = reads.filter(variable => not needed.has(variable))
+      if step.action is :set_variable(variable, _) {
+        if not needed.has(variable) { spent.push(variable) }
+        _ = needed.swap_remove(variable)
+      }
+
+      needed.extend(reads)
+      if not spent.is_empty() { scratch.spent[(piece, index)] = spent }
     }
   }
 
   scratch
+}
+
+pub fn forget(edit values: Map<Text, Value>, variables: [Text]) {
+  claim every name: Text {
+    values.get(name) == if variables.has(name) { none } else { (old values).get(name) }
+  }
+
+  for done, variable in variables {
+    invariant every name: Text {
+      values.get(name) == if variables[..done].has(name) { none } else { (old values).get(name) }
+    }
+
+    _ = values.swap_remove(variable)
+  }
 }

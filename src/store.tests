@@ -47,7 +47,7 @@ test "a log that repeats a piece is refused" {
   var store = Store.open("db")
   var scheduler = store.start("batch b\njob j\nset a = 1")
   while not scheduler.is_done() { _ = store.take_turn(edit scheduler) }
-  store.unsaved.add(store.unsaved.ends[0])
+  store.unsaved.add(store.unsaved.ends[0], [])
   store.save()
   expect read_ledger("db") fails error.Error { cause: :damaged, .. }
 }

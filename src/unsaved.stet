@@ -2,6 +2,7 @@
 //
 // An entry is replayed whole or not at all, so it only needs the last value of each record and
 // variable. Otherwise a report that grows by a line in each piece would be saved once per line.
+// Nor does it need a value that one of its own pieces was the last to read.
 import ./ledger { Changes, PieceEnd }
 
 // The maps say which of `ends` has the latest value of each record, and of each job's variables.
@@ -13,7 +14,8 @@ pub type Unsaved {
 
 pub fn Unsaved.new() -> Unsaved { Unsaved {} }
 
-pub fn Unsaved.add(edit self, end: PieceEnd) {
+// `spent` has the variables that the ledger forgets if the piece commits.
+pub fn Unsaved.add(edit self, end: PieceEnd, spent: [Text]) {
   if end.ending is :committed(changes) {
     for record, _ in changes.records {
       if @record_setters.get(record) is some(setter) {
@@ -23,17 +25,19 @@ pub fn Unsaved.add(edit self, end: PieceEnd) {
       @record_setters[record] = @ends.size
     }
 
+    for variable in spent { @drop_variable(end.job, variable) }
     for variable, _ in changes.variables {
-      key = (end.job, copy variable)
-      if @variable_setters.get(key) is some(setter) {
-        _ = changes_of(edit @ends[setter]).variables.swap_remove(variable)
-      }
-
-      @variable_setters[key] = @ends.size
+      @drop_variable(end.job, variable)
+      @variable_setters[(end.job, copy variable)] = @ends.size
     }
   }
 
   @ends.push(end)
+}
+
+fn Unsaved.drop_variable(edit self, job: Size, variable: Text) {
+  setter = @variable_setters.get((job, copy variable)) else return
+  _ = changes_of(edit @ends[setter]).variables.swap_remove(variable)
 }
 
 fn changes_of(edit end: PieceEnd) -> edit Changes {

@@ -43,3 +43,4 @@ expect_report 'checked' '' 'job j@|give up if report == "closed"|set report = "{
 ulimit -f 1000000
 drafts='let draft.@ = "{report}LINE"|set report = draft.@'
 expect_report 'numbered drafts' 'job j' "$drafts" ''
+expect_report 'numbered drafts in one piece' 'job j' "$drafts" 'give up if 1 == 2'

@@ -71,6 +71,7 @@ proof fn next_step_is_typed(
 proof fn step_keeps_types(
   progress: Progress,
   was: Attempt,
+  ran: Changes,
   now: Attempt,
   records: Map<Text, Value>,
   typing: Typing,
@@ -82,7 +83,12 @@ proof fn step_keeps_types(
   require is_typed(piece[was.steps_done].action, scope, typing.settled)
   require was.fits(progress, records, typing), now.steps_done == was.steps_done + 1
   require identical(now.needs, was.needs)
-  require has_run(piece[was.steps_done], scope, was.changes, now.changes)
+  require has_run(piece[was.steps_done], scope, was.changes, ran)
+  require is_scratch_of(progress.scratch, progress.job), identical(now.changes.records, ran.records)
+  require every variable: Text {
+    progress.scratch.spent_at(progress.pieces_done, was.steps_done).has(variable)
+      or now.changes.variables.get(variable) == ran.variables.get(variable)
+  }
 
   claim now.fits(progress, records, typing)
 
@@ -94,12 +100,6 @@ proof fn step_keeps_types(
       step.assigns(variable)
         or is_needed(progress.job.steps(), position_of(progress, was.steps_done), variable)
     }
-  }
-}
-
-spec fn only_drops_scratch(was: Changes, now: Changes, piece: Size, scratch: Scratch) -> Bool {
-  every variable: Text {
-    scratch.has((piece, variable)) or now.variables.get(variable) == was.variables.get(variable)
   }
 }
 
@@ -152,12 +152,7 @@ proof fn ending_keeps_types(
 
   require match end.ending {
     :gave_up(_) => identical(now.records, was.records)
-    :committed(changes) => only_drops_scratch(
-      attempt.changes,
-      changes,
-      end.piece,
-      rest.scratch[end.job],
-    )
+    :committed(changes) => identical(changes.variables, attempt.changes.variables)
       and has_same_kinds(attempt.changes.records, changes.records)
       and attempt.steps_done == progress.job.pieces[end.piece].size
       and is_overlay(now.records, changes.records, was.records)
