@@ -131,3 +131,60 @@ test "a variable for each line of a report costs about as much as one for all" {
   expect numbered_bytes < plain_bytes * 3 / 2
   expect variables == 1
 }
+
+// Ways that a batch can write far more than it keeps. Each @ is the number of a repeat.
+table Churn | steps: Str {
+  append    | `set report = "{report}0123456789"`
+  prepend   | `set report = "0123456789{report}"`
+  draft     | "let draft.@ = \"\{report}0123456789\"\nset report = draft.@"
+  variable  | `let text = "{text}0123456789"`
+  copies    | "set even = long\nset odd = \"@\{even}\""
+  number    | "set total = total * 1000000007"
+  jobs      | "job j@\nset report = \"\{report}0123456789\"\nlet text = \"\""
+}
+
+type Churns = List<Churn> where 1 <= it.size <= 2
+
+// The log keeps some zeros at its end, as room to grow.
+const spare_room = 70_000
+
+fn store_size() -> Int { io.list("db").sum(entry => entry.stat.size) }
+
+fn open_with_small_checkpoints() -> Store {
+  var store = Store.open("db")
+  store.log.set_checkpoint_size(1000)
+  store
+}
+
+test "whatever a batch rewrites, the store stays in step with the batch and its values" (
+  churns: Churns,
+  restart_every: u8,
+) {
+  steps = List.filled_by(300, n => churns[n % churns.size].steps.replace("@", "{n}") + "\n")
+  var store = open_with_small_checkpoints()
+  store.run("batch a\njob j\nset report = \"\"\nset total = 1\nset long = \"{"x".repeat(4000)}\"")
+  var scheduler = store.start("batch b\njob j\nlet text = long\n{steps.join("")}set last = text")
+  var saves = 0, largest = 0
+  while not scheduler.is_done() {
+    _ = store.take_turn(edit scheduler)
+    if store.unsaved_count() == 0 { continue }
+    store.save()
+    saves += 1
+    if saves % 16 == 0 {
+      largest = max(largest, bytes.encode(store.ledger).size)
+      expect store_size() < 5 * largest + spare_room
+    }
+
+    if saves % (Int(restart_every) + 40) == 0 {
+      saved = store.ledger
+      wal.ended(take store.log)
+      store = open_with_small_checkpoints()
+      scheduler = Scheduler(store.ledger)
+      expect store.ledger == saved
+    }
+  }
+
+  store.finish()
+  expect read_ledger("db") == store.ledger
+  expect store_size() < 3 * bytes.encode(store.ledger).size + spare_room
+}
