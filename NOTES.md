@@ -46,7 +46,7 @@ None.
 - If a run is killed just as its batch finishes, and the log then loses only the entry that says so,
   the batch is shown as unfinished with no jobs left. None of its work is lost or done again.
 - If the receipts can't be written, `run` and `resume` exit with 3 and don't report the batch.
-- The log may grow during a batch, and only shrinks when one ends.
+- If a checkpoint fails, as on a full disk, the batch goes on and the log keeps growing.
 - An explanation gives its whole cycle, however long. A ring of 3,000 transfers has a plan of 1 GB.
 - A piece that could share a record still waits behind one that asked earlier and can't.
 - If one step contributes to a new record and another makes it a text, the refusal is at the later
@@ -68,7 +68,8 @@ None.
   kind. It only says that the store is new if the batch begins.
 - A version from before `add`, `raise` and `lower` refuses a store whose log holds one of those
   steps, and leaves it unchanged. So does one from before division by a name, if the log holds a
-  divisor that may be zero.
+  divisor that may be zero, and one from before `receipts`, if it holds a checkpoint from the middle
+  of a batch. Those versions neither check nor update the receipts.
 - Records are never removed, and neither are the summaries of finished batches.
 - Damage in the log is refused, unless no sound entry follows it. Then the end is dropped, and the
   store is refused if that held a finished batch. Damage in a checkpoint is always refused.

@@ -225,6 +225,7 @@ Only tested:
   batches resume.
 - A store that has a file missing, a byte wrong or the end of its log lost has all of its finished
   batches, or is refused. No kill, power cut, disk failure or busy run is taken for such a loss.
+- The store stays in step with the batch and its values, on generated batches that rewrite them.
 - Reading a batch's file, the values that steps work out, and the output.
 
 ## Size
@@ -235,9 +236,11 @@ of 100,000 jobs and 500,000 steps runs in about 3 s and 500 MB, and one ten time
 random transfers takes 30 s or more and prints 140 MB, where `plan --job NAME` explains just one.
 100,000 jobs that add to one total, beside as many that read it, run in about a second.
 
-Building one report by 100,000 appends takes about a second. But each sync saves the whole of every
-value that has changed, and the log only shrinks when a batch ends. So that report needs 170 MB of
-disk meanwhile, and one three times as long needs 1.5 GB. A larger `--sync-every` needs less.
+The disk that a store needs grows in step with the batch, the records and the variables that are
+still to be read. It's up to about five times their size, since a checkpoint replaces the log when
+that has grown by twice as much. A 10 MB report of 300,000 appends needs 150 MB, or up to 230 MB
+just after a kill, and takes about 8 s. One of 100,000 takes about a second: each sync saves the
+whole of every value that has changed, so a larger `--sync-every` is quicker.
 
 A variable's value is dropped after the last step that reads it. So a variable for each line of a
 report costs about as much as one for all of them.

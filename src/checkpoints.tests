@@ -65,8 +65,7 @@ test "each bulky batch ends in a checkpoint, which drops its filler" with scenar
   earlier = each(0, 1)
   with_checkpoints(earlier, () => {
     expect run_command(run_bulky).exit_code == 0
-    sizes = ["db/log.0", "db/log.1"].map(file => read_file_bytes(file)?.size else 0)
-    expect sizes.sum() < 10_000
+    expect log_size() < 10_000
     expect_whole_batches(earlier + 1)
   })
 }
@@ -109,6 +108,53 @@ test "a checkpoint doesn't mislead a command that runs at the same time" with sc
   with_checkpoints(each(0, 1), () => check_concurrent(first, second, reads: ["show db"], busy: [
     "in use", "is unfinished",
   ]))
+}
+
+// With a sync after each piece, this saves its filler twice, which is enough for a checkpoint in
+// the middle of a batch. Another at its end drops the filler.
+const run_churning = "run db churning --sync-every 1"
+
+fn with_churning_batch(scene: fn()) {
+  with_checkpoints(0, () => {
+    step = "  set digits"
+    write_file("churning", bulky_batch(1).replace(step, "  let filler = filler\n{step}"))
+    scene()
+  })
+}
+
+fn log_size() -> Int {
+  ["db/log.0", "db/log.1"].sum(file => read_file_bytes(file)?.size else 0)
+}
+
+test "a batch resumes from a checkpoint in its middle, and the log shrinks at its end"
+    with scenarios {
+  with_churning_batch(() => {
+    expect run_command("{run_churning} --stop-after 4").exit_code == 4
+    expect 4_000_000 < log_size() < 5_000_000
+    expect run_command("resume db").exit_code == 0
+    expect log_size() < 10_000
+    expect run_command("show db digits") == CommandResult { stdout: "1\n" }
+  })
+}
+
+test "whatever fails around such a checkpoint, no piece is lost or run again" with scenarios {
+  with_churning_batch(() => {
+    var trace = simulate(() => run_command("{run_churning} --trace")).stdout
+    last = run_command("{run_churning} --trace")
+    expect last.exit_code == 0
+    trace.add(last.stdout)
+    commits = trace.lines().filter(line => line.ends_with(" commits"))
+    expect Set.of(commits).size == commits.size
+
+    power_loss()
+    expect run_command("show db digits") == CommandResult { stdout: "1\n" }
+  })
+}
+
+test "a reader beside such a checkpoint starts again, and isn't turned away" with scenarios {
+  (first, second) =
+    each((run_churning, "show db name --partial"), ("show db name --partial", run_churning))
+  with_churning_batch(() => check_concurrent(first, second, reads: ["show db"]))
 }
 
 type Damage = removed | emptied | wrong_byte(percent: Int)

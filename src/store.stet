@@ -1,6 +1,7 @@
 // Keeps a ledger in a folder, as a write-ahead log of its changes. A piece's writes and the fact
 // that it has ended are in one entry, so a crash keeps both or neither.
 import bytes { Bytes }
+import error
 import io
 import server/wal { BlockingLog }
 import ./chopping { ChoppedJob }
@@ -11,6 +12,7 @@ import ./typing { Typing }
 import ./unsaved { Unsaved }
 
 const log_name = "log"
+const read_attempts = 10
 
 // A batch is saved as it was cut, so that a later version resumes it with the same pieces.
 type Entry =
@@ -18,8 +20,23 @@ type Entry =
   | begun(id: BatchId, jobs: List<ChoppedJob>)
   | pieces_ended(List<PieceEnd>)
   | finished
+  | padding(List<u8>)  // Changes nothing, but makes a checkpoint due.
 
 Entry is Bytes { is_saved = true }
+
+// The size of the latest entry that had a batch's steps, and whether that's the log's checkpoint.
+type BatchEntry { bytes: Size = 0, is_checkpoint: Bool = false }
+
+fn BatchEntry.note(edit self, entry: Entry, size: Size) {
+  match entry {
+    :begun(_, _) => self = BatchEntry { bytes: size }
+    :snapshot(ledger) if ledger.open is not none => self = BatchEntry {
+      bytes: size,
+      is_checkpoint: true,
+    }
+    else => {}
+  }
+}
 
 // The ledger runs ahead of the log by the pieces in `unsaved`. That's safe because they're saved in
 // the order that they ended: a crash never keeps a piece and loses one whose writes it read.
@@ -29,18 +46,20 @@ pub unique type Store {
   log: BlockingLog,
   pub readonly ledger: Ledger,
   unsaved: Unsaved = Unsaved(),
+  batch_entry: BatchEntry,
+  least_growth: Size = 4 * 1024 * 1024,  // How far the log grows before any checkpoint.
 }
 
 // Creates the store if it's missing, and keeps other writers out.
 pub fn Store.open(folder: Path) -> Store {
   _ = read_receipts(folder)  // A store that has lost its whole log mustn't be given a new one.
-  var ledger = Ledger()
-  log = wal.open_blocking(folder, log_name, record => replay(edit ledger, record))
+  var ledger = Ledger(), batch_entry = BatchEntry {}
+  log = wal.open_blocking(folder, log_name, record => replay(edit ledger, edit batch_entry, record))
 
   // Another run may have added to them before the log was ours, or been killed before it could.
   receipts = read_receipts(folder)
   receipts.check(ledger)
-  store = Store { folder, log, ledger }
+  store = Store { folder, log, ledger, batch_entry }
   if receipts != Receipts.of(store.ledger) { store.save_receipts() }
   store
 }
@@ -59,8 +78,9 @@ fn has_log(folder: Path) -> Bool { log_files(folder).any(file => io.exists(file)
 // Whether there's a store there, even a damaged one.
 pub fn has_store(folder: Path) -> Bool { has_log(folder) or io.exists(receipts_file(folder)) }
 
-fn replay(edit ledger: Ledger, record: [u8]) -> Bool {
+fn replay(edit ledger: Ledger, edit batch_entry: BatchEntry, record: [u8]) -> Bool {
   entry = bytes.try_decode<Entry>(record) else return false
+  batch_entry.note(entry, record.size)
   apply(edit ledger, entry) catch _ { return false }
   true
 }
@@ -71,6 +91,7 @@ fn apply(edit ledger: Ledger, take entry: Entry) {
     :begun(id, jobs) => ledger.begin(id, jobs)
     :pieces_ended(ends) => for end in ends { ledger.end_piece(end) }
     :finished => ledger.finish()
+    :padding(_) => {}
   }
 }
 
@@ -107,18 +128,45 @@ pub fn Store.save(edit self) {
   // No piece stops waiting unless the log has taken an entry.
   claim if @unsaved_count() != (old self).unsaved_count() { BlockingLog.append returned _ }
 
+  @append_unsaved()
+
+  // Each entry may have the whole of a long report, so the log can't wait for the batch to end. But
+  // this checkpoint has all of the steps, so it's only worth making for a log that's grown by more.
+  @log.set_checkpoint_size(2 * max(@batch_entry.bytes, @least_growth))
+  @log.checkpoint_if_due(put => {
+    record = snapshot_of(@ledger)
+    @batch_entry = BatchEntry { bytes: record.size, is_checkpoint: true }
+    put(record)
+  })
+}
+
+fn Store.append_unsaved(edit self) {
   if @unsaved.ends.is_empty() { return }
   @log.append(bytes.encode(Entry.pieces_ended(@unsaved.ends)))
   @unsaved = Unsaved()
 }
 
-// A checkpoint is only made here, when the ledger no longer holds the batch's steps.
+fn snapshot_of(ledger: Ledger) -> List<u8> { bytes.encode(Entry.snapshot(ledger)) }
+
 pub fn Store.finish(edit self) {
-  @save()
+  @append_unsaved()
   @save_receipts()  // A reader may report the batch as soon as the log says that it's finished.
   @record(:finished)
   @save_receipts()
-  @log.checkpoint_if_due(put => put(bytes.encode(Entry.snapshot(@ledger))))
+  @shrink_log()
+}
+
+// No checkpoint is due until the log has grown by the size of the last. If that was mostly the
+// finished batch, every command would go on reading it for many nights, so the log is padded.
+fn Store.shrink_log(edit self) {
+  stale_bytes = if @batch_entry.is_checkpoint { @batch_entry.bytes } else { 0 }
+  if stale_bytes > @least_growth and stale_bytes > 2 * snapshot_of(@ledger).size {
+    padding = bytes.encode(Entry.padding(List.filled(stale_bytes, u8(0))))
+    @log.append(padding) catch _ { return }  // The batch is safe, as when a checkpoint fails.
+  }
+
+  @log.set_checkpoint_size(@least_growth)
+  @log.checkpoint_if_due(put => put(snapshot_of(@ledger)))
 }
 
 fn Store.save_receipts(self) {
@@ -130,15 +178,25 @@ fn Store.save_receipts(self) {
 // The entry is applied first, so that the log never gets one that a replay would refuse.
 fn Store.record(edit self, take entry: Entry) {
   record = bytes.encode(entry)
+  @batch_entry.note(entry, record.size)
   apply(edit @ledger, entry) catch _ { panic("the caller has checked the ledger's state") }
   @log.append(record)
 }
 
-// Reads a store without changing it, even while a batch is running.
+// Reads a store without changing it, even while a batch is running. A checkpoint spoils a read, but
+// the next one then starts when the log is at its shortest.
 pub fn read_ledger(folder: Path) -> Ledger {
+  for _ in 1..read_attempts {
+    return read_once(folder) catch error.Error { cause: :busy, .. } { continue }
+  }
+
+  read_once(folder)
+}
+
+fn read_once(folder: Path) -> Ledger {
   receipts = read_receipts(folder)  // They come first, since a run may finish a batch meanwhile.
-  var ledger = Ledger()
-  wal.read(folder, log_name, record => replay(edit ledger, record))
+  var ledger = Ledger(), batch_entry = BatchEntry {}
+  wal.read(folder, log_name, record => replay(edit ledger, edit batch_entry, record))
   receipts.check(ledger)
 
   // A writer may have been killed before its sync. What we show has to survive a power cut.

@@ -1,4 +1,3 @@
-import error
 import system { FakeDisk }
 import ./batch_syntax { parse_batch }
 import ./chopping { chop_all }
@@ -34,7 +33,7 @@ test "a store reads back as it was at its last save, variables and all" {
 
 test "checkpoints keep the log small, and keep the records and the finished batches" {
   var store = Store.open("db")
-  store.log.set_checkpoint_size(1000)
+  store.least_growth = 1000
   for night in 0..20 {
     store.run("batch n{night}\njob j\nset a = \"{"x".repeat(5000)}{night}\"")
   }
@@ -145,14 +144,14 @@ table Churn | steps: Str {
 
 type Churns = List<Churn> where 1 <= it.size <= 2
 
-// The log keeps some zeros at its end, as room to grow.
-const spare_room = 70_000
-
-fn store_size() -> Int { io.list("db").sum(entry => entry.stat.size) }
+// This leaves out the zeros at the end of a file, which the log keeps as room to grow.
+fn store_size() -> Int {
+  io.list_names("db").sum(name => io.read("db/{name}").find_last_where(byte => byte != 0) else 0)
+}
 
 fn open_with_small_checkpoints() -> Store {
   var store = Store.open("db")
-  store.log.set_checkpoint_size(1000)
+  store.least_growth = 1000
   store
 }
 
@@ -172,7 +171,7 @@ test "whatever a batch rewrites, the store stays in step with the batch and its 
     saves += 1
     if saves % 16 == 0 {
       largest = max(largest, bytes.encode(store.ledger).size)
-      expect store_size() < 5 * largest + spare_room
+      expect store_size() < 4 * largest
     }
 
     if saves % (Int(restart_every) + 40) == 0 {
@@ -186,5 +185,5 @@ test "whatever a batch rewrites, the store stays in step with the batch and its 
 
   store.finish()
   expect read_ledger("db") == store.ledger
-  expect store_size() < 3 * bytes.encode(store.ledger).size + spare_room
+  expect store_size() < 3 * bytes.encode(store.ledger).size + 2 * store.least_growth
 }
