@@ -1,9 +1,12 @@
 // Finds a short chain of conflicts to show for two steps that are known to be on a cycle.
 //
 // It searches from both steps, a little on each side in turn. A search from just one would cross
-// much of a large batch for each cut that it explains.
+// much of a large batch for each cut that it explains. So would one that went through all of a long
+// job or a busy record's users before it looked further, so those are taken in turns too.
 import ./conflicts { Access, Conflicts }
 import ./jobs { Mode }
+
+const first_turn = 8
 
 pub data Conflict { from: Access, to: Access }
   where from.job != to.job, from.record == to.record, not from.mode.commutes_with(to.mode)
@@ -13,7 +16,7 @@ pub data Conflict { from: Access, to: Access }
 type Node = other_job(Size) | own_step(Size)
 
 // The accesses of a node that are still to be followed, and how far the first of them has got.
-type Scan { access: Size, end: Size, rivals_tried: Size = 0 }
+type Scan { access: Size, end: Size, accesses_tried: Size = 0, rivals_tried: Size = 0 }
 
 type Side {
   own_job: Size,
@@ -57,16 +60,34 @@ fn Side.advance(edit self, conflicts: Conflicts) -> Node? {
 fn Side.next_rival(edit self, conflicts: Conflicts, access: Access) -> Size? {
   edit scan = @scans[0]
   kind = (access.record, access.mode, access.job == @own_job)
-  if not @followed.has(kind) and conflicts.rivals(access).get(scan.rivals_tried) is some(rival) {
+  is_first_of_kind = scan.rivals_tried > 0 or @followed.add(kind)
+  if is_first_of_kind and conflicts.rivals(access).get(scan.rivals_tried) is some(rival) {
     scan.rivals_tried += 1
+    if ends_a_turn(scan.rivals_tried) {
+      @scans.push_back(Scan { ..scan, end: scan.access + 1 })
+      @next_access()
+    }
+
     return rival
   }
 
-  @followed.add(kind)
-  scan = Scan { access: scan.access + 1, end: scan.end }
-  if scan.access == scan.end { @scans.pop_front() }
+  @next_access()
   none
 }
+
+fn Side.next_access(edit self) {
+  edit scan = @scans[0]
+  scan = Scan { access: scan.access + 1, end: scan.end, accesses_tried: scan.accesses_tried + 1 }
+  if scan.access == scan.end {
+    @scans.pop_front()
+  } else if ends_a_turn(scan.accesses_tried) {
+    @scans.push_back(@scans.remove(0))
+  }
+}
+
+// Turns end after 8, 12, 16, 24, 32, 48 tries and so on. If they didn't grow, a very long chain
+// could be found before a short one that's far down a list.
+fn ends_a_turn(tries: Size) -> Bool { tries >= first_turn and tries >> tries.trailing_zeros() <= 3 }
 
 fn Side.arrive(edit self, conflicts: Conflicts, node: Node, by: Conflict?) {
   (first, end) = match node {

@@ -1,5 +1,7 @@
+import random
 import ./batch_syntax { parse_batch }
-import ./sketches { Part, Sketch }
+import ./cycles { cycle_groups }
+import ./sketches { Move, Part, Sketch }
 
 test "two steps on a cycle get a chain of real conflicts from one to the other" (seed: u32) {
   sketch = Sketch.from_seed(seed, max_jobs: 6, max_steps: 5)
@@ -9,21 +11,58 @@ test "two steps on a cycle get a chain of real conflicts from one to the other" 
     for first in 0..last {
       job = steps[first].job
       if steps[last].job != job or not sketch.are_on_a_cycle(steps, first, last) { continue }
-
-      var at = first
-      for conflict in chain_between(conflicts, job, first, last) {
-        expect_real(conflict.from, conflicts, steps)
-        expect_real(conflict.to, conflicts, steps)
-
-        // Only another job's link may lead from one conflict to the next.
-        expect conflict.from.step == at
-          or (steps[at].job == conflict.from.job and steps[at].job != job)
-        at = conflict.to.step
-      }
-
-      expect at == last
+      expect_chain(chain_between(conflicts, job, first, last), first, last, conflicts, steps)
     }
   }
+}
+
+// Hides a sketch's cycles behind many readers of each record, and steps that conflict with nothing.
+fn crowded(sketch: Sketch, seed: u32) -> Sketch {
+  var rng = random.new(seed), jobs = List<List<Move>>(), record_count = sketch.record_count
+  for record in 0..sketch.record_count { jobs.grow_by(rng.below(30), [:look(record)]) }
+  for moves in sketch.jobs {
+    jobs.push(moves.flat_map(move => List.filled(rng.below(15), Move.put(record_count)) + [move]))
+    record_count += 1
+  }
+
+  Sketch { record_count, jobs }
+}
+
+test "a chain is found however far down a long job or a busy record's users it lies" (seed: u32) {
+  sketch = crowded(Sketch.from_seed(seed, max_jobs: 6, max_steps: 5), seed)
+  conflicts = Conflicts(parse_batch(sketch.source()).jobs)
+  steps = sketch.single_moves()
+  groups = cycle_groups(conflicts).flat_map(job => job)
+  for last, step in steps {
+    for first in conflicts.first_step(step.job)..last {
+      if groups[first] != groups[last] { continue }
+      expect_chain(chain_between(conflicts, step.job, first, last), first, last, conflicts, steps)
+    }
+  }
+}
+
+test "a short chain at the end of two long jobs is found before a long way round" {
+  filler = "let x = rate\n".repeat(2000)
+  var source = "batch b\njob j\nset a = 1\nset b = 1\njob first\nset r0 = a\n"
+  for n in 0..100 { source.add("job j{n}\nset r{n + 1} = r{n}\n") }
+  source.add("job last\nlet x = r100 + b\n")
+  for record in ["a", "b"] { source.add("job {record}\n{filler}set shared = {record}\n") }
+  expect chain_between(Conflicts(parse_batch(source).jobs), 0, 0, 1).size == 3
+}
+
+fn expect_chain(chain: [Conflict], first: Int, last: Int, conflicts: Conflicts, steps: [Part]) {
+  var at = first
+  for conflict in chain {
+    expect_real(conflict.from, conflicts, steps)
+    expect_real(conflict.to, conflicts, steps)
+
+    // Only another job's link may lead from one conflict to the next.
+    expect conflict.from.step == at
+      or (steps[at].job == conflict.from.job and steps[at].job != steps[first].job)
+    at = conflict.to.step
+  }
+
+  expect at == last
 }
 
 fn expect_real(access: Access, conflicts: Conflicts, steps: [Part]) {

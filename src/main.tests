@@ -378,3 +378,85 @@ test "other carriage returns are harmless" with scenarios {
     expect run_command("show db") == printed("a = 1\nt = \"no. #1\rtwo\"")
   })
 }
+
+test "each shared total holds its own payments' letters together" with scenarios {
+  source = """
+    batch branches
+    job pay0
+      set fees.0 = fees.0 + 1
+      set balance.0 = balance.0 - 1
+    job pay1
+      set fees.0 = fees.0 + 1
+      set balance.1 = balance.1 - 1
+    job pay2
+      set fees.1 = fees.1 + 1
+      set balance.2 = balance.2 - 1
+    job pay3
+      set fees.1 = fees.1 + 1
+      set balance.3 = balance.3 - 1
+    job letters
+      set letter.0 = "You hold \{balance.0}."
+      set letter.1 = "You hold \{balance.1}."
+      set letter.2 = "You hold \{balance.2}."
+      set letter.3 = "You hold \{balance.3}."
+    """
+  plan = """
+    job pay0: 1 piece
+      piece 1: lines 3-4
+        no cut between lines 3 and 4: it would close this cycle
+          conflict on fees.0: pay0 line 3 writes, pay1 line 6 writes
+          same job: pay1 lines 6 and 7
+          conflict on balance.1: pay1 line 7 writes, letters line 16 reads
+          same job: letters lines 16 and 15
+          conflict on balance.0: letters line 15 reads, pay0 line 4 writes
+          same job: pay0 lines 4 and 3
+    job pay1: 1 piece
+      piece 1: lines 6-7
+        no cut between lines 6 and 7: it would close this cycle
+          conflict on fees.0: pay1 line 6 writes, pay0 line 3 writes
+          same job: pay0 lines 3 and 4
+          conflict on balance.0: pay0 line 4 writes, letters line 15 reads
+          same job: letters lines 15 and 16
+          conflict on balance.1: letters line 16 reads, pay1 line 7 writes
+          same job: pay1 lines 7 and 6
+    job pay2: 1 piece
+      piece 1: lines 9-10
+        no cut between lines 9 and 10: it would close this cycle
+          conflict on fees.1: pay2 line 9 writes, pay3 line 12 writes
+          same job: pay3 lines 12 and 13
+          conflict on balance.3: pay3 line 13 writes, letters line 18 reads
+          same job: letters lines 18 and 17
+          conflict on balance.2: letters line 17 reads, pay2 line 10 writes
+          same job: pay2 lines 10 and 9
+    job pay3: 1 piece
+      piece 1: lines 12-13
+        no cut between lines 12 and 13: it would close this cycle
+          conflict on fees.1: pay3 line 12 writes, pay2 line 9 writes
+          same job: pay2 lines 9 and 10
+          conflict on balance.2: pay2 line 10 writes, letters line 17 reads
+          same job: letters lines 17 and 18
+          conflict on balance.3: letters line 18 reads, pay3 line 13 writes
+          same job: pay3 lines 13 and 12
+    job letters: 2 pieces
+      piece 1: lines 15-16
+        no cut between lines 15 and 16: it would close this cycle
+          conflict on balance.0: letters line 15 reads, pay0 line 4 writes
+          same job: pay0 lines 4 and 3
+          conflict on fees.0: pay0 line 3 writes, pay1 line 6 writes
+          same job: pay1 lines 6 and 7
+          conflict on balance.1: pay1 line 7 writes, letters line 16 reads
+          same job: letters lines 16 and 15
+      piece 2: lines 17-18
+        no cut between lines 17 and 18: it would close this cycle
+          conflict on balance.2: letters line 17 reads, pay2 line 10 writes
+          same job: pay2 lines 10 and 9
+          conflict on fees.1: pay2 line 9 writes, pay3 line 12 writes
+          same job: pay3 lines 12 and 13
+          conflict on balance.3: pay3 line 13 writes, letters line 18 reads
+          same job: letters lines 18 and 17
+    """
+  with_tool(() => {
+    write_file("jobs", source)
+    expect run_command("plan jobs") == printed(plan)
+  })
+}
