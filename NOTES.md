@@ -48,6 +48,7 @@ None.
 - If the receipts can't be written, `run` and `resume` exit with 3 and don't report the batch.
 - If a checkpoint fails, as on a full disk, the batch goes on and the log keeps growing.
 - An explanation gives its whole cycle, however long. A ring of 3,000 transfers has a plan of 1 GB.
+- That cycle is a short one, but not always the shortest. `plan --job` may show a different one.
 - A piece that could share a record still waits behind one that asked earlier and can't.
 - If one step contributes to a new record and another makes it a text, the refusal is at the later
   of the two, and names the contribution's line in either case.

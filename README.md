@@ -234,6 +234,7 @@ The records and the running batch are held in memory, and pieces take turns on o
 of 100,000 jobs and 500,000 steps runs in about 3 s and 500 MB, and one ten times as large in about
 30 s and 5 GB. Planning it takes about as long, unless the cycles are long: explaining 100,000
 random transfers takes 30 s or more and prints 140 MB, where `plan --job NAME` explains just one.
+100,000 payments whose cycles go through shared totals and one long job are planned in a second.
 100,000 jobs that add to one total, beside as many that read it, run in about a second.
 
 The disk that a store needs grows in step with the batch, the records and the variables that are

@@ -28,40 +28,86 @@ type Side {
   followed: Set<(Size, Mode, Bool)> = Set(),
 }
 
-// Returns conflicts that lead from one step of the job to the other. Each begins in the job where
-// the one before it ended. The steps are numbered across the batch, and have to be on a cycle.
-pub fn chain_between(conflicts: Conflicts, job: Size, first: Size, last: Size) -> List<Conflict> {
-  var forward = Side { own_job: job }, backward = Side { own_job: job }
-  forward.arrive(conflicts, :own_step(first), none)
-  backward.arrive(conflicts, :own_step(last), none)
-  meeting = meet(conflicts, edit forward, edit backward)
-  forward.trail(meeting).reversed()
-    + backward.trail(meeting).map(conflict => Conflict { from: conflict.to, to: conflict.from })
+// The order in which to try each job's accesses, and the rivals of each kind of access. What a
+// chain needed is moved to the front, since the next cut's is likely to go the same way.
+pub type Finder {
+  conflicts: read Conflicts,
+  access_order: List<Size>,
+  reordered_rivals: Map<(Size, Mode), List<Size>> = Map(),
 }
 
-fn meet(conflicts: Conflicts, edit forward: Side, edit backward: Side) -> Node {
+pub fn Finder.new(conflicts: Conflicts) -> Finder {
+  Finder { conflicts, access_order: List.filled_by(conflicts.accesses.size, at => Size(at)) }
+}
+
+// Returns conflicts that lead from one step of the job to the other. Each begins in the job where
+// the one before it ended. The steps are numbered across the batch, and have to be on a cycle.
+pub fn Finder.chain_between(edit self, job: Size, first: Size, last: Size) -> List<Conflict> {
+  var forward = Side { own_job: job }, backward = Side { own_job: job }
+  forward.arrive(@conflicts, :own_step(first), none)
+  backward.arrive(@conflicts, :own_step(last), none)
+  meeting = @meet(edit forward, edit backward)
+  (outward, homeward) = (forward.trail(meeting), backward.trail(meeting))
+  for conflict in outward + homeward { @bring_forward(conflict, job) }
+  outward.reversed() + homeward.map(conflict => Conflict { from: conflict.to, to: conflict.from })
+}
+
+fn Finder.meet(self, edit forward: Side, edit backward: Side) -> Node {
   loop {
-    if forward.advance(conflicts) is some(node) and backward.arrivals.has(node) { return node }
-    if backward.advance(conflicts) is some(node) and forward.arrivals.has(node) { return node }
+    if forward.advance(self) is some(node) and backward.arrivals.has(node) { return node }
+    if backward.advance(self) is some(node) and forward.arrivals.has(node) { return node }
   }
 }
 
+// Makes sure that later searches try this conflict in their first turn at its job and its record.
+fn Finder.bring_forward(edit self, conflict: Conflict, own_job: Size) {
+  Conflict { from, to } = conflict
+  start = @conflicts.first_access(@conflicts.first_step(from.job))
+  if from.job != own_job and @late_position(from, @access_order[start..]) is some(at) {
+    @access_order[start..start + at + 1].rotate_right(1)
+  }
+
+  if @late_position(to, @rivals(from)) is some(at) {
+    edit rivals = @reordered_rivals.get_or_insert_by(
+      (from.record, from.mode),
+      () => copy @conflicts.rivals(from),
+    )
+    rivals[..at + 1].rotate_right(1)
+  }
+}
+
+// Where the access is in the order, if a first turn wouldn't get that far.
+fn Finder.late_position(self, access: Access, order: [Size]) -> Size? {
+  at = order.find_where(each => @conflicts.accesses[each] == access)
+    else panic("it was tried there")
+  if at >= first_turn { at } else { none }
+}
+
+fn Finder.rivals(self, access: Access) -> [Size] {
+  if @reordered_rivals.get((access.record, access.mode)) is some(rivals) { return rivals }
+  @conflicts.rivals(access)
+}
+
 // Tries one more rival, and returns its node if that's new to this side.
-fn Side.advance(edit self, conflicts: Conflicts) -> Node? {
-  from = conflicts.accesses[(@scans.first() else panic("the steps are on a cycle")).access]
-  to = conflicts.accesses[try @next_rival(conflicts, from)]
+fn Side.advance(edit self, finder: Finder) -> Node? {
+  accesses = finder.conflicts.accesses
+  at = (@scans.first() else panic("the steps are on a cycle")).access
+
+  // The finder's order mixes up a job's steps, so it's no use for a scan of just one.
+  from = accesses[if accesses[at].job == @own_job { at } else { finder.access_order[at] }]
+  to = accesses[try @next_rival(finder, from)]
   node = @node_of(to)
   if to.job == from.job or @arrivals.has(node) { return none }
-  @arrive(conflicts, node, Conflict { from, to })
+  @arrive(finder.conflicts, node, Conflict { from, to })
   node
 }
 
 // If the first scan's access has no more rivals, this moves on to the next and returns none.
-fn Side.next_rival(edit self, conflicts: Conflicts, access: Access) -> Size? {
+fn Side.next_rival(edit self, finder: Finder, access: Access) -> Size? {
   edit scan = @scans[0]
   kind = (access.record, access.mode, access.job == @own_job)
   is_first_of_kind = scan.rivals_tried > 0 or @followed.add(kind)
-  if is_first_of_kind and conflicts.rivals(access).get(scan.rivals_tried) is some(rival) {
+  if is_first_of_kind and finder.rivals(access).get(scan.rivals_tried) is some(rival) {
     scan.rivals_tried += 1
     if ends_a_turn(scan.rivals_tried) {
       @scans.push_back(Scan { ..scan, end: scan.access + 1 })

@@ -6,12 +6,13 @@ import ./sketches { Move, Part, Sketch }
 test "two steps on a cycle get a chain of real conflicts from one to the other" (seed: u32) {
   sketch = Sketch.from_seed(seed, max_jobs: 6, max_steps: 5)
   conflicts = Conflicts(parse_batch(sketch.source()).jobs)
+  var finder = Finder(conflicts)
   steps = sketch.single_moves()
   for last in 0..steps.size {
     for first in 0..last {
       job = steps[first].job
       if steps[last].job != job or not sketch.are_on_a_cycle(steps, first, last) { continue }
-      expect_chain(chain_between(conflicts, job, first, last), first, last, conflicts, steps)
+      expect_chain(finder.chain_between(job, first, last), first, last, conflicts, steps)
     }
   }
 }
@@ -31,14 +32,21 @@ fn crowded(sketch: Sketch, seed: u32) -> Sketch {
 test "a chain is found however far down a long job or a busy record's users it lies" (seed: u32) {
   sketch = crowded(Sketch.from_seed(seed, max_jobs: 6, max_steps: 5), seed)
   conflicts = Conflicts(parse_batch(sketch.source()).jobs)
+  var finder = Finder(conflicts)
   steps = sketch.single_moves()
   groups = cycle_groups(conflicts).flat_map(job => job)
   for last, step in steps {
     for first in conflicts.first_step(step.job)..last {
       if groups[first] != groups[last] { continue }
-      expect_chain(chain_between(conflicts, step.job, first, last), first, last, conflicts, steps)
+      expect_chain(finder.chain_between(step.job, first, last), first, last, conflicts, steps)
     }
   }
+}
+
+fn chain_in_first_job(source: Str, first: Size, last: Size) -> List<Conflict> {
+  conflicts = Conflicts(parse_batch(source).jobs)
+  var finder = Finder(conflicts)
+  finder.chain_between(0, first, last)
 }
 
 test "a short chain at the end of two long jobs is found before a long way round" {
@@ -47,7 +55,7 @@ test "a short chain at the end of two long jobs is found before a long way round
   for n in 0..100 { source.add("job j{n}\nset r{n + 1} = r{n}\n") }
   source.add("job last\nlet x = r100 + b\n")
   for record in ["a", "b"] { source.add("job {record}\n{filler}set shared = {record}\n") }
-  expect chain_between(Conflicts(parse_batch(source).jobs), 0, 0, 1).size == 3
+  expect chain_in_first_job(source, 0, 1).size == 3
 }
 
 fn expect_chain(chain: [Conflict], first: Int, last: Int, conflicts: Conflicts, steps: [Part]) {
@@ -74,6 +82,6 @@ fn expect_real(access: Access, conflicts: Conflicts, steps: [Part]) {
 
 test "a chain may go through a third step of the same job" {
   source = "batch b\njob j\nset a = 1\nset c = d\nset b = 1\njob k\nset d = a\njob l\nlet x = b + c"
-  chain = chain_between(Conflicts(parse_batch(source).jobs), 0, 0, 2)
+  chain = chain_in_first_job(source, 0, 2)
   expect chain.map(link => (link.from.step, link.to.step)) == [(0, 3), (3, 1), (1, 4), (4, 2)]
 }

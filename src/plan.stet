@@ -2,15 +2,16 @@
 import ./chopping { Verdict, chop, judge_cuts }
 import ./conflicts { Access, Conflicts }
 import ./cycles { cycle_groups }
-import ./evidence { chain_between }
+import ./evidence { Finder }
 import ./jobs { Job, Step }
 
 // Passes the description to `add` a job at a time, since it can be far longer than the batch.
 pub fn describe_plan<E>(jobs: [Job], only_job: Text?, add: fn(Str) fails E) {
   conflicts = Conflicts(jobs)
+  var finder = Finder(conflicts)
   for job, groups in cycle_groups(conflicts) {
     if only_job is some(name) and name != jobs[job].name { continue }
-    add(Subject { jobs, conflicts, job }.describe(groups))
+    add(Subject { jobs, conflicts, job }.describe(groups, edit finder))
   }
 }
 
@@ -20,7 +21,7 @@ type Subject { jobs: [Job], conflicts: read Conflicts, job: Size }
 // Consecutive cuts, between these two steps, that were rejected for the same reason.
 type Rejection { first: Size, last: Size, verdict: Verdict }
 
-fn Subject.describe(self, groups: [Int]) -> Text {
+fn Subject.describe(self, groups: [Int], edit finder: Finder) -> Text {
   job = @jobs[@job]
   pieces = chop(job, groups).pieces
   rejections = rejections_in(judge_cuts(job.steps, groups))
@@ -29,7 +30,7 @@ fn Subject.describe(self, groups: [Int]) -> Text {
     text.add("  piece {index + 1}: {line_range(piece)}\n")
     end += piece.size
     while rejections.get(next) is some(rejection) and rejection.last < end {
-      text.add(@explain(rejection))
+      text.add(@explain(rejection, edit finder))
       next += 1
     }
   }
@@ -55,20 +56,21 @@ fn line_range(steps: [Step]) -> Text {
   if first == last { "line {first}" } else { "lines {first}-{last}" }
 }
 
-fn Subject.explain(self, rejection: Rejection) -> Text {
+fn Subject.explain(self, rejection: Rejection, edit finder: Finder) -> Text {
   steps = @jobs[@job].steps
   reason = match rejection.verdict {
     :may_give_up(step) => "line {steps[step].line} may give up\n"
-    :on_a_cycle(first, last) => "it would close this cycle\n" + @describe_cycle(first, last)
+    :on_a_cycle(first, last) =>
+      "it would close this cycle\n" + @describe_cycle(first, last, edit finder)
     :cut => panic("a cut that's made isn't a rejection")
   }
 
   "    no cut between lines {steps[rejection.first].line} and {steps[rejection.last].line}: {reason}"
 }
 
-fn Subject.describe_cycle(self, first: Size, last: Size) -> Text {
+fn Subject.describe_cycle(self, first: Size, last: Size, edit finder: Finder) -> Text {
   offset = @conflicts.first_step(@job)
-  chain = chain_between(@conflicts, @job, offset + first, offset + last)
+  chain = finder.chain_between(@job, offset + first, offset + last)
   var text = ""
   for index, conflict in chain {
     record = @conflicts.record_name(conflict.from.record)
