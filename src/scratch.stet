@@ -29,11 +29,7 @@ pub fn Scratch.spent_by(self, piece: Size, count: Size) -> List<Text> {
   claim every variable: Text { result.has(variable) == @spends(piece, count, variable) }
 
   var variables = List<Text>()
-  for index in 0..count {
-    invariant every variable: Text { variables.has(variable) == @spends(piece, index, variable) }
-
-    variables.extend(@spent_at(piece, index))
-  }
+  for index in 0..count { variables.extend(@spent_at(piece, index)) }
 
   variables
 }
@@ -84,11 +80,5 @@ pub fn forget(edit values: Map<Text, Value>, variables: [Text]) {
     values.get(name) == if variables.has(name) { none } else { (old values).get(name) }
   }
 
-  for done, variable in variables {
-    invariant every name: Text {
-      values.get(name) == if variables[..done].has(name) { none } else { (old values).get(name) }
-    }
-
-    _ = values.swap_remove(variable)
-  }
+  for variable in variables { _ = values.swap_remove(variable) }
 }
