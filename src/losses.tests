@@ -98,6 +98,7 @@ test "wherever the log loses its end, no earlier state is passed off as current"
     lose_log_from(size - Int(lost_bytes) % size, damage)
     status = run_command("status db")
     expect status.exit_code == 3 or status.stdout.count(" finished: ") == 3
+    expect status.stderr.contains("finished work is missing") == (status.exit_code == 3)
     expect_kept_or_refused(3)
   })
 }
@@ -160,6 +161,25 @@ test "a refused store works again once both files of its log are put back" with 
     put_back(whole)
     run_batch(3)
     expect run_command("show db fees") == CommandResult { stdout: "30\n" }
+  })
+}
+
+test "a log that's cut too deep to be read at all is also said to miss finished work"
+    with scenarios {
+  has_checkpoint = each(false, true)
+  with_batches(() => {
+    if has_checkpoint {
+      write_file("b1", "batch b1\njob j\nset t = \"12345\"\n" + "set t = \"\{t}\{t}\"\n".repeat(20))
+    }
+
+    run_batch(1)
+    (file, start) = if has_checkpoint { (1, 1000) } else { (0, 5) }
+    write_file("db/log.{file}", damaged(copy_log()[file], start, :cut))
+    for command in commands {
+      answer = run_command(command)
+      expect answer.exit_code == 3 and answer.stdout == ""
+      expect answer.stderr.contains("finished work is missing")
+    }
   })
 }
 
