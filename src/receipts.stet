@@ -12,12 +12,15 @@ pub data Receipts { finished: List<BatchId>, ended: BatchId? }
 
 Receipts is Bytes { is_saved = true }
 
-pub type Loss = batches(names: List<Text>) | receipts
+pub type Loss = batches(names: List<Text>) | log(damage: Text) | receipts
 
 pub fn Loss.message(self) -> Text {
   problem = match self {
     :batches(names) => "finished work is missing: the store's log has lost {names.join(", ")}"
     :receipts => "the store's receipts are damaged, so it can't tell if finished work is missing"
+
+    // Removing the receipts wouldn't help here.
+    :log(damage) => return "{damage}. Until the store is restored, finished work is missing"
   }
 
   "{problem}. Restore the whole store, or remove its file `receipts` to go on with what's left"

@@ -6,7 +6,7 @@ import io
 import server/wal { BlockingLog }
 import ./chopping { ChoppedJob }
 import ./ledger { BatchId, Ledger, PieceEnd }
-import ./receipts { Receipts, receipts_file }
+import ./receipts { Loss, Receipts, receipts_file }
 import ./scheduler { Scheduler, Turn }
 import ./typing { Typing }
 import ./unsaved { Unsaved }
@@ -52,11 +52,17 @@ pub unique type Store {
 
 // Creates the store if it's missing, and keeps other writers out.
 pub fn Store.open(folder: Path) -> Store {
-  _ = read_receipts(folder)  // A store that has lost its whole log mustn't be given a new one.
-  var ledger = Ledger(), batch_entry = BatchEntry {}
-  log = wal.open_blocking(folder, log_name, record => replay(edit ledger, edit batch_entry, record))
+  // A store that has lost its whole log mustn't be given a new one.
+  earlier_receipts = read_receipts(folder)
+  var replay = Replay {}
+  log = wal.open_blocking(folder, log_name, record => replay.add(record)) catch e {
+    replay.check_for_loss(e, earlier_receipts)
+    fail e
+  }
 
-  // Another run may have added to them before the log was ours, or been killed before it could.
+  Replay { ledger, batch_entry, .. } = take replay
+
+  // Another run may have added receipts before the log was ours, or been killed before it could.
   receipts = read_receipts(folder)
   receipts.check(ledger)
   store = Store { folder, log, ledger, batch_entry }
@@ -78,11 +84,28 @@ fn has_log(folder: Path) -> Bool { log_files(folder).any(file => io.exists(file)
 // Whether there's a store there, even a damaged one.
 pub fn has_store(folder: Path) -> Bool { has_log(folder) or io.exists(receipts_file(folder)) }
 
-fn replay(edit ledger: Ledger, edit batch_entry: BatchEntry, record: [u8]) -> Bool {
+// What has been read of a log so far.
+type Replay {
+  ledger: Ledger = Ledger(),
+  batch_entry: BatchEntry = BatchEntry {},
+  is_understood: Bool = true,
+}
+
+fn Replay.add(edit self, record: [u8]) -> Bool {
+  @is_understood = false
   entry = bytes.try_decode<Entry>(record) else return false
-  batch_entry.note(entry, record.size)
-  apply(edit ledger, entry) catch _ { return false }
+  @batch_entry.note(entry, record.size)
+  apply(edit @ledger, entry) catch _ { return false }
+  @is_understood = true
   true
+}
+
+// A log that's too damaged to read has lost its batches. But one with a sound entry that wasn't
+// understood may only need a later version.
+fn Replay.check_for_loss(self, failure: error.Error, receipts: Receipts) {
+  if failure.cause is :damaged and @is_understood and not receipts.finished.is_empty() {
+    fail Loss.log(failure.operator_message())
+  }
 }
 
 fn apply(edit ledger: Ledger, take entry: Entry) {
@@ -195,8 +218,13 @@ pub fn read_ledger(folder: Path) -> Ledger {
 
 fn read_once(folder: Path) -> Ledger {
   receipts = read_receipts(folder)  // They come first, since a run may finish a batch meanwhile.
-  var ledger = Ledger(), batch_entry = BatchEntry {}
-  wal.read(folder, log_name, record => replay(edit ledger, edit batch_entry, record))
+  var replay = Replay {}
+  wal.read(folder, log_name, record => replay.add(record)) catch e {
+    replay.check_for_loss(e, receipts)
+    fail e
+  }
+
+  ledger = take replay.ledger
   receipts.check(ledger)
 
   // A writer may have been killed before its sync. What we show has to survive a power cut.
