@@ -4,30 +4,25 @@
 None.
 
 ## Rules that must always hold
+Two uses of a record conflict unless both read it, both add to it, both raise it or both lower it. A
+step or a piece that uses a record in two ways counts as writing it.
+
 1. When a batch ends, the records are what running its whole jobs one at a time, in some order,
-   would have left. That includes records that were worked out from a total.
-2. Every step that may give up, and every step before it, is in its job's first piece. That's a
-   `give up if`, or any step with a divisor that may be zero. A job that gives up changes nothing:
-   it creates no record, and other jobs' contributions stay. A contribution is what an `add`, a
-   `raise` or a `lower` does to its record.
-3. Once a job's first piece has committed, each remaining piece takes effect exactly once and in
-   order, however often the engine is killed or the command is repeated.
-4. Running pieces only share a record if all of them read it, all add to it, all raise it or all
-   lower it. One that writes it, or uses it in two ways, has it alone. Pieces get a record in the
+   would have left.
+2. A job gives up at a `give up if` that holds or a divisor that comes to zero, and then changes
+   nothing. Every step that may do so, and every step before it, is in the job's first piece. So
+   giving up never crashes the engine, undoes another job's work or leaves a batch unable to finish.
+3. Once a job's first piece has committed, each of its pieces takes effect exactly once and in
+   order, and so does each `add`, `raise` and `lower` in them. That holds however pieces overlap,
+   and however often the engine is killed or the command is repeated.
+4. Running pieces never conflict, and only a conflict makes a piece wait. Pieces get a record in the
    order that they asked, and never wait for each other forever.
 5. A cut is only rejected for a true reason, which the operator is told: a later step that may
-   give up, or a cycle of same-job links and conflicts. Steps of two jobs conflict on a record
-   unless both read, both add, both raise or both lower it.
+   give up, or a cycle of same-job links and conflicts between jobs.
 6. What the engine has reported as committed survives a kill or a power cut.
-7. Each contribution of a job that doesn't give up counts exactly once, however pieces overlap and
-   however often the engine is killed.
-8. No cut is rejected, and no piece waits, merely because jobs add to, raise or lower a record in
-   the same way.
-9. Every quotient is the exact one, rounded toward zero.
-10. A divisor that comes to zero makes its job give up at that line. It never crashes the engine or
-    leaves a batch unable to finish.
-11. A store never passes off a state from before a finished batch as current, within the limits that
-    README.md gives. No kill, power cut or reading beside a busy run is taken for such a loss.
+7. Every quotient is the exact one, rounded toward zero.
+8. A store never passes off a state from before a finished batch as current, within the limits that
+   README.md gives. No kill, power cut or reading beside a busy run is taken for such a loss.
 
 ## Other rules
 - A store runs one batch at a time. A cut is only safe among the jobs that it was worked out for,
@@ -49,7 +44,7 @@ None.
 - If a checkpoint fails, as on a full disk, the batch goes on and the log keeps growing.
 - An explanation gives its whole cycle, however long. A ring of 3,000 transfers has a plan of 1 GB.
 - That cycle is a short one, but not always the shortest. `plan --job` may show a different one.
-- A piece that could share a record still waits behind one that asked earlier and can't.
+- A piece that could share a record waits behind one that asked earlier and can't.
 - If one step contributes to a new record and another makes it a text, the refusal is at the later
   of the two, and names the contribution's line in either case.
 - The order of the jobs in a file promises nothing about which goes first. A resumed batch may
