@@ -5,7 +5,7 @@ import server/scenarios {
   CommandResult, check_concurrent, power_loss, read_file_bytes, remove_file, run_command,
   write_file,
 }
-import ./main
+import ./machine { expect_no_piece_ends_twice, printed, store_failure, with_store }
 
 const opening = """
   batch opening
@@ -33,8 +33,7 @@ fn bulky_batch(digit: Int) -> Text {
 
 // The log takes turns between two files, so `earlier` checkpoints decide which one is written next.
 fn with_checkpoints(earlier: Int, scene: fn()) {
-  scenarios.run(main.main, autostart: false, files: [("opening", opening)], () => {
-    expect run_command("run db opening").exit_code == 0
+  with_store(opening, () => {
     for digit in 1..=earlier {
       write_file("bulky", bulky_batch(digit))
       expect run_command(run_bulky).exit_code == 0
@@ -57,7 +56,7 @@ fn expect_whole_batches(count: Int) {
   }
 
   expect run_command("status db") == CommandResult { stdout: status }
-  expect run_command("show db") == CommandResult { stdout: "digits = {digits}\nname = \"Ann\"\n" }
+  expect run_command("show db") == printed("digits = {digits}\nname = \"Ann\"")
 }
 
 // Otherwise the tests below would pass without trying a checkpoint.
@@ -133,7 +132,7 @@ test "a batch resumes from a checkpoint in its middle, and the log shrinks at it
     expect 4_000_000 < log_size() < 5_000_000
     expect run_command("resume db").exit_code == 0
     expect log_size() < 10_000
-    expect run_command("show db digits") == CommandResult { stdout: "1\n" }
+    expect run_command("show db digits") == printed("1")
   })
 }
 
@@ -143,11 +142,10 @@ test "whatever fails around such a checkpoint, no piece is lost or run again" wi
     last = run_command("{run_churning} --trace")
     expect last.exit_code == 0
     trace.add(last.stdout)
-    commits = trace.lines().filter(line => line.ends_with(" commits"))
-    expect Set.of(commits).size == commits.size
+    expect_no_piece_ends_twice(trace)
 
     power_loss()
-    expect run_command("show db digits") == CommandResult { stdout: "1\n" }
+    expect run_command("show db digits") == printed("1")
   })
 }
 
@@ -186,8 +184,7 @@ test "a damaged store gives the right answer, or says what's wrong with it" with
     damage_file("db/log.{file}", damage)
     answer = run_command(command)
     if damage is :removed and only_reads {
-      expect answer
-        == CommandResult { exit_code: 3, stderr: "chop: one of the store's two files is missing\n" }
+      expect answer == store_failure("one of the store's two files is missing")
     } else if file == earlier {
       expect answer.exit_code == 3 and answer.stdout == ""
       expect answer.stderr.starts_with("chop: the journal is damaged")

@@ -1,7 +1,7 @@
 // These tests kill the real main, cut its power, fail its disk and run it twice at once.
 import tasks
 import server/scenarios { CommandResult, check_concurrent, power_loss, run_command, write_file }
-import ./main
+import ./machine { expect_no_piece_ends_twice, printed, store_failure, with_store }
 
 const opening = """
   batch opening
@@ -38,13 +38,9 @@ const night = """
   """
 
 fn with_opened_store(scene: fn()) {
-  files: [(Str, [u8])] = [
-    ("opening", opening),
-    ("night", night),
-    ("day", "batch day\njob j\nset a = a * 2"),
-  ]
-  scenarios.run(main.main, autostart: false, files: files, () => {
-    expect run_command("run db opening").exit_code == 0
+  with_store(opening, () => {
+    write_file("night", night)
+    write_file("day", "batch day\njob j\nset a = a * 2")
     scene()
   })
 }
@@ -52,13 +48,7 @@ fn with_opened_store(scene: fn()) {
 fn expect_one_whole_night() {
   count = if run_command("status db").stdout.contains("job early gave up") { 1 } else { 11 }
   expect run_command("show db")
-    == CommandResult { stdout: "a = 70\nb = 50\ncount = {count}\ndigits = 123\ntotal = 120\n" }
-}
-
-// The pieces that a trace says have ended, as in "report piece 2".
-fn ended_pieces(trace: Str) -> List<Text> {
-  ends = trace.lines().filter(line => line.ends_with(" commits") or line.contains(" gives up "))
-  ends.map(line => line.words().list()[..3].join(" "))
+    == printed("a = 70\nb = 50\ncount = {count}\ndigits = 123\ntotal = 120")
 }
 
 test "whatever fails, each piece takes effect once, and none that was reported is lost"
@@ -72,10 +62,7 @@ test "whatever fails, each piece takes effect once, and none that was reported i
     last = run_command(command)
     expect last.exit_code == 0
     trace.add(last.stdout)
-
-    // A piece that was reported and then lost would be run and reported again.
-    ended = ended_pieces(trace)
-    expect Set.of(ended).size == ended.size
+    expect_no_piece_ends_twice(trace)
 
     power_loss()
     expect_one_whole_night()
@@ -102,7 +89,7 @@ test "pieces are synced every thousand by default" with scenarios {
       replay: "crash(Disk.sync, 4), power_loss(crash, 1)",
       () => run_command("run db long"),
     )
-    expect run_command("show db count --partial") == CommandResult { stdout: "1000\n" }
+    expect run_command("show db count --partial") == printed("1000")
   })
 }
 
@@ -128,7 +115,7 @@ test "a store whose creation was interrupted can still be used" with scenarios {
 test "three operators who start the same batch at once run it once" with scenarios {
   with_opened_store(() => {
     results = simulate(only: [], () => tasks.map_index(3, _ => run_command("run db night")))
-    busy = CommandResult { exit_code: 3, stderr: "chop: the store is in use by another run\n" }
+    busy = store_failure("the store is in use by another run")
     expect results.all(result => result.exit_code == 0 or result == busy)
     expect results.any(result => result.exit_code == 0)
     expect_one_whole_night()

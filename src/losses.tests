@@ -4,13 +4,13 @@ import server/scenarios {
   CommandResult, check_concurrent, power_loss, read_file_bytes, remove_file, run_command,
   write_file,
 }
-import ./main
+import ./machine { printed, with_tool }
 
 const commands: List<Text> = ["status db", "show db", "resume db", "run db b1", "run db b4"]
 
 // The files b1 to b4 are batches that each add 10 to the fees.
 fn with_batches(scene: fn()) {
-  scenarios.run(main.main, autostart: false, () => {
+  with_tool(() => {
     for number in 1..=4 {
       write_file("b{number}", "batch b{number}\njob j\nadd 10 to fees")
     }
@@ -143,9 +143,9 @@ test "the lost batches are named, and an operator can go on without them" with s
     expect run_command("status db") == CommandResult { exit_code: 3, stderr }
 
     remove_file("db/receipts")
-    expect run_command("show db fees") == CommandResult { stdout: "10\n" }
+    expect run_command("show db fees") == printed("10")
     for number in 2..=4 { run_batch(number) }
-    expect run_command("show db fees") == CommandResult { stdout: "40\n" }
+    expect run_command("show db fees") == printed("40")
   })
 }
 
@@ -160,7 +160,7 @@ test "a refused store works again once both files of its log are put back" with 
 
     put_back(whole)
     run_batch(3)
-    expect run_command("show db fees") == CommandResult { stdout: "30\n" }
+    expect run_command("show db fees") == printed("30")
   })
 }
 

@@ -1,19 +1,12 @@
 // These tests run the real main on a simulated machine.
 import server/scenarios { CommandResult, remove_file, run_command, start_command, write_file }
+import ./accounts { night_summary, opened, with_accounts, with_examples }
 import ./chopping { chop_all }
+import ./machine {
+  ended_pieces, printed, printed_by_new_store, refusal, store_failure, with_store, with_tool,
+}
 import ./serial_orders { serial_order }
 import ./stories { Story }
-
-const opening: [u8] = embed "../examples/opening.jobs"
-const night: [u8] = embed "../examples/night.jobs"
-
-fn with_tool(scene: fn()) {
-  scenarios.run(main, autostart: false, files: [("opening", opening), ("night", night)], scene)
-}
-
-fn refusal(message: Str) -> CommandResult {
-  CommandResult { exit_code: 1, stderr: "chop: {message}\n" }
-}
 
 test "a plan lists the pieces, and explains each rejected cut" with scenarios {
   expected = """
@@ -42,13 +35,11 @@ test "a plan lists the pieces, and explains each rejected cut" with scenarios {
       piece 1: lines 20-21
         no cut between lines 20 and 21: line 21 may give up
     """
-  with_tool(() => {
-    expect run_command("plan night") == CommandResult { stdout: expected + "\n" }
-  })
+  with_examples(() => { expect run_command("plan night") == printed(expected) })
 }
 
 test "a plan can be asked for one job, which is still judged among all" with scenarios {
-  with_tool(() => {
+  with_examples(() => {
     whole = run_command("plan night").stdout
     report = "job report" + whole.split_text("job report").list()[1].cut_text("job interest").0
     expect run_command("plan night --job report") == CommandResult { stdout: report }
@@ -67,39 +58,10 @@ test "a file that's wrong or missing is reported" with scenarios {
 }
 
 test "a reader that goes away ends the tool with 141" with scenarios {
-  with_tool(() => {
+  with_examples(() => {
     process = start_command("plan night")
     process.close_output()
     expect process.wait_for_exit(1m) == 141
-  })
-}
-
-const opened = """
-  balance.ann = 100
-  balance.bob = 20
-  name.ann = "Ann"
-  name.bob = "Bob"
-  savings.ann = 5000
-  """
-
-const night_summary = """
-  batch 2027-01-07 finished: 3 jobs done, 1 gave up, 8 pieces committed
-    job reminder gave up at line 21
-  """
-
-fn printed(lines: Str) -> CommandResult { CommandResult { stdout: lines + "\n" } }
-
-// The log's library points out a new store, in case its name was mistyped.
-fn printed_by_new_store(lines: Str) -> CommandResult {
-  stderr = "journal: log wasn't in db, so a new empty one was created there\n"
-  CommandResult { ..printed(lines), stderr }
-}
-
-fn with_accounts(scene: fn()) {
-  with_tool(() => {
-    expect run_command("run db opening")
-      == printed_by_new_store("batch opening finished: 1 job done, 0 gave up, 5 pieces committed")
-    scene()
   })
 }
 
@@ -186,15 +148,14 @@ test "a batch may be empty, and what `show` prints can be set again" with scenar
 test "a store that isn't there is reported" with scenarios {
   with_tool(() => {
     expect run_command(each("show db", "status db", "resume db"))
-      == CommandResult { exit_code: 3, stderr: "chop: there's no store there\n" }
+      == store_failure("there's no store there")
   })
 }
 
 test "a store that has lost a file isn't said not to be there" with scenarios {
   with_accounts(() => {
     remove_file("db/log.1")
-    expect run_command("show db")
-      == CommandResult { exit_code: 3, stderr: "chop: one of the store's two files is missing\n" }
+    expect run_command("show db") == store_failure("one of the store's two files is missing")
   })
 }
 
@@ -238,7 +199,7 @@ const old_log: [u8] = embed "../test/old_store/log.0"
 const old_spare: [u8] = embed "../test/old_store/log.1"
 
 test "an earlier version's store resumes its batch, and then takes contributions" with scenarios {
-  with_tool(() => {
+  with_examples(() => {
     write_file("db/log.0", old_log)
     write_file("db/log.1", old_spare)
     expect run_command(each("resume db", "run db night")) == printed(night_summary)
@@ -290,12 +251,6 @@ test "a batch can be run one piece at a time" with scenarios {
   })
 }
 
-// The job of each piece that a generated batch's trace says has ended.
-fn jobs_of_ended_pieces(trace: Str) -> List<Int> {
-  ends = trace.lines().filter(line => line.ends_with(" commits") or line.contains(" gives up "))
-  ends.map(line => line.cut(' ').0.trim_prefix("j").to_int() else panic("a story's job"))
-}
-
 test "a generated batch that's stopped again and again ends as a one-at-a-time run would" (
   seed: u32,
   stop_after: u8,
@@ -303,11 +258,8 @@ test "a generated batch that's stopped again and again ends as a one-at-a-time r
 ) with scenarios {
   story = Story.from_seed(seed, max_jobs: 8, max_steps: 8)
   options = "--trace --stop-after {stop_after % 12 + 1} --sync-every {sync_every % 12 + 1}"
-  with_tool(() => {
-    write_file("first", story.opening_source())
+  with_store(story.opening_source(), () => {
     write_file("story", story.source())
-    expect run_command("run db first").exit_code == 0
-
     var last = run_command("run db story {options}"), trace = copy last.stdout
     while last.exit_code == 4 {
       last = run_command("resume db {options}")
@@ -316,7 +268,8 @@ test "a generated batch that's stopped again and again ends as a one-at-a-time r
 
     expect last.exit_code == 0
     jobs = chop_all(parse_batch(story.source()).jobs)
-    expected = story.one_at_a_time(serial_order(jobs, jobs_of_ended_pieces(trace)))
+    ended = ended_pieces(trace).map(end => end.job[1..].to_int() else panic("a story's job"))
+    expected = story.one_at_a_time(serial_order(jobs, ended))
     expect run_command("show db") == CommandResult { stdout: expected.records }
     give_ups = last.stdout.lines().filter(line => line.contains(" gave up at "))
     expect give_ups.map(line => copy line.words().list()[1]) == expected.gave_up

@@ -1,8 +1,6 @@
 // These tests run the real main on jobs that divide by records and variables.
 import server/scenarios { CommandResult, power_loss, run_command, write_file }
-import ./main
-
-fn printed(lines: Str) -> CommandResult { CommandResult { stdout: lines + "\n" } }
+import ./machine { printed, refusal, with_tool }
 
 const day = """
   batch day
@@ -19,7 +17,7 @@ const day = """
   """
 
 fn after_day(jobs: Str, scene: fn()) {
-  scenarios.run(main.main, autostart: false, () => {
+  with_tool(() => {
     write_file("day", day)
     opened = run_command("run db day")
     expect opened.exit_code == 0
@@ -137,8 +135,7 @@ test "a divisor that's a text, can't be read or is written as zero is refused" w
     ("plan", "0", "column 24: can't divide by zero"),
   )
   after_day("batch bad\njob wrong\n  set average = paid / {divisor}\n", () => {
-    expect run_command("{command} jobs")
-      == CommandResult { exit_code: 1, stderr: "chop: line 3: {message}\n" }
+    expect run_command("{command} jobs") == refusal("line 3: {message}")
   })
 }
 
@@ -226,7 +223,7 @@ const old_log: [u8] = embed "../test/old_division/log.0"
 const old_spare: [u8] = embed "../test/old_division/log.1"
 
 test "an earlier version's batch resumes, though its later pieces divide" with scenarios {
-  scenarios.run(main.main, autostart: false, () => {
+  with_tool(() => {
     write_file("db/log.0", old_log)
     write_file("db/log.1", old_spare)
     expect run_command("resume db")

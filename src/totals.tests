@@ -1,10 +1,6 @@
 // These tests run the real main on jobs that add to, raise and lower shared records.
 import server/scenarios { CommandResult, power_loss, run_command, write_file }
-import ./main
-
-fn with_tool(scene: fn()) { scenarios.run(main.main, autostart: false, scene) }
-
-fn printed(lines: Str) -> CommandResult { CommandResult { stdout: lines + "\n" } }
+import ./machine { printed, refusal, with_store, with_tool }
 
 fn expect_plan(jobs: Str, plan: Str) {
   with_tool(() => {
@@ -151,9 +147,7 @@ test "pieces share their totals, and each contribution counts once after a stop"
 }
 
 fn after_wednesday(jobs: Str, scene: fn()) {
-  with_tool(() => {
-    write_file("wednesday", wednesday)
-    expect run_command("run db wednesday").exit_code == 0
+  with_store(wednesday, () => {
     write_file("jobs", jobs)
     scene()
   })
@@ -161,16 +155,15 @@ fn after_wednesday(jobs: Str, scene: fn()) {
 
 test "a batch that adds to a text is refused whole" with scenarios {
   after_wednesday("batch bad\njob a\n  add 1 to fees\n  add 1 to note\n", () => {
-    expect run_command("run db jobs")
-      == CommandResult { exit_code: 1, stderr: "chop: line 4: note has to stay a text\n" }
+    expect run_command("run db jobs") == refusal("line 4: note has to stay a text")
     expect run_command("show db") == printed(wednesday_records)
   })
 }
 
 test "a variable in the place of a record is refused by `plan` and by `run`" with scenarios {
   after_wednesday("batch bad\njob a\nlet fees = 1\nadd 1 to fees", () => {
-    stderr = "chop: line 4: column 10: fees is a variable, so use `let`\n"
-    expect run_command(each("plan jobs", "run db jobs")) == CommandResult { exit_code: 1, stderr }
+    expect run_command(each("plan jobs", "run db jobs"))
+      == refusal("line 4: column 10: fees is a variable, so use `let`")
   })
 }
 
