@@ -6,6 +6,7 @@ import server/scenarios {
   write_file,
 }
 import ./machine { expect_no_piece_ends_twice, printed, store_failure, with_store }
+import ./store_files { Damage, copy_log, damage_file }
 
 const opening = """
   batch opening
@@ -43,6 +44,8 @@ fn with_checkpoints(earlier: Int, scene: fn()) {
     scene()
   })
 }
+
+fn log_size() -> Int { copy_log().sum(file => file.size) }
 
 fn expect_whole_batches(count: Int) {
   var digits = "", status = """
@@ -121,10 +124,6 @@ fn with_churning_batch(scene: fn()) {
   })
 }
 
-fn log_size() -> Int {
-  ["db/log.0", "db/log.1"].sum(file => read_file_bytes(file)?.size else 0)
-}
-
 test "a batch resumes from a checkpoint in its middle, and the log shrinks at its end"
     with scenarios {
   with_churning_batch(() => {
@@ -153,21 +152,6 @@ test "a reader beside such a checkpoint starts again, and isn't turned away" wit
   (first, second) =
     each((run_churning, "show db name --partial"), ("show db name --partial", run_churning))
   with_churning_batch(() => check_concurrent(first, second, reads: ["show db"]))
-}
-
-type Damage = removed | emptied | wrong_byte(percent: Int)
-
-fn damage_file(path: Str, damage: Damage) {
-  match damage {
-    :removed => remove_file(path)
-    :emptied => write_file(path, "")
-    :wrong_byte(percent) => {
-      var contents = read_file_bytes(path) else panic("a store has both files")
-      used = contents.find_last_where(byte => byte != 0) else panic("neither is empty")
-      contents[used * percent / 100] ^= 1
-      write_file(path, contents)
-    }
-  }
 }
 
 // A log that has only lost its end is tried in losses.tests.

@@ -5,6 +5,7 @@ import server/scenarios {
   write_file,
 }
 import ./machine { printed, with_tool }
+import ./store_files { LostEnd, contents_of, copy_log, put_back, without_end, written_size }
 
 const commands: List<Text> = ["status db", "show db", "resume db", "run db b1", "run db b4"]
 
@@ -21,34 +22,13 @@ fn with_batches(scene: fn()) {
 
 fn run_batch(number: Int) { expect run_command("run db b{number}").exit_code == 0 }
 
-// The log, without the zeros that it keeps as room to grow.
 fn written_log() -> List<u8> {
-  var log = read_file_bytes("db/log.0") else panic("the store has a log")
-  log.truncate((log.find_last_where(byte => byte != 0) else panic("it has a heading")) + 1)
-  log
+  log = contents_of("db/log.0")
+  copy log[..written_size(log)]
 }
 
-fn copy_log() -> List<List<u8>> {
-  [0, 1].map(file => read_file_bytes("db/log.{file}") else panic("it has both files"))
-}
-
-fn put_back(log: [List<u8>]) {
-  for file, contents in log { write_file("db/log.{file}", contents) }
-}
-
-type Damage = cut | overwritten(by: u8)
-
-fn damaged(take contents: List<u8>, start: Size, damage: Damage) -> List<u8> {
-  match damage {
-    :cut => contents.truncate(start)
-    :overwritten(filler) => for edit byte in contents[start..] { byte = filler }
-  }
-
-  contents
-}
-
-fn lose_log_from(start: Size, damage: Damage) {
-  write_file("db/log.0", damaged(written_log(), start, damage))
+fn lose_log_from(start: Size, how: LostEnd) {
+  write_file("db/log.0", without_end(written_log(), start, how))
 }
 
 fn is_refusal(answer: CommandResult) -> Bool {
@@ -58,13 +38,13 @@ fn is_refusal(answer: CommandResult) -> Bool {
 }
 
 test "a store that has lost two of its three batches is refused, again and again" with scenarios {
-  damage = each(Damage.cut, :overwritten(0), :overwritten(0xff))
+  how = each(LostEnd.cut, :overwritten(0), :overwritten(0xff))
   with_batches(() => {
     run_batch(1)
     end_of_first = written_log().size
     run_batch(2)
     run_batch(3)
-    lose_log_from(end_of_first, damage)
+    lose_log_from(end_of_first, how)
     for command in commands + commands { expect is_refusal(run_command(command)) }
   })
 }
@@ -84,7 +64,7 @@ fn expect_kept_or_refused(count: Int) {
 
 test "wherever the log loses its end, no earlier state is passed off as current" (
   lost_bytes: u16,
-  damage: Damage,
+  how: LostEnd,
   is_busy: Bool,
 ) with scenarios {
   with_batches(() => {
@@ -95,7 +75,7 @@ test "wherever the log loses its end, no earlier state is passed off as current"
     }
 
     size = written_log().size
-    lose_log_from(size - Int(lost_bytes) % size, damage)
+    lose_log_from(size - Int(lost_bytes) % size, how)
     status = run_command("status db")
     expect status.exit_code == 3 or status.stdout.count(" finished: ") == 3
     expect status.stderr.contains("finished work is missing") == (status.exit_code == 3)
@@ -155,7 +135,7 @@ test "a refused store works again once both files of its log are put back" with 
     end_of_first = written_log().size
     run_batch(2)
     whole = copy_log()
-    lose_log_from(end_of_first, each(Damage.cut, :overwritten(0xff)))
+    lose_log_from(end_of_first, each(LostEnd.cut, :overwritten(0xff)))
     expect is_refusal(run_command("run db b3"))
 
     put_back(whole)
@@ -174,7 +154,7 @@ test "a log that's cut too deep to be read at all is also said to miss finished 
 
     run_batch(1)
     (file, start) = if has_checkpoint { (1, 1000) } else { (0, 5) }
-    write_file("db/log.{file}", damaged(copy_log()[file], start, :cut))
+    write_file("db/log.{file}", without_end(copy_log()[file], start, :cut))
     for command in commands {
       answer = run_command(command)
       expect answer.exit_code == 3 and answer.stdout == ""
@@ -192,7 +172,7 @@ test "a store that has lost its whole log isn't taken for a new one" with scenar
   })
 }
 
-test "receipts that have lost their own end don't hide a loss" (lost_bytes: u8, damage: Damage)
+test "receipts that have lost their own end don't hide a loss" (lost_bytes: u8, how: LostEnd)
     with scenarios {
   with_batches(() => {
     run_batch(1)
@@ -200,9 +180,9 @@ test "receipts that have lost their own end don't hide a loss" (lost_bytes: u8, 
     run_batch(2)
     lose_log_from(end_of_first, :cut)
 
-    receipts = read_file_bytes("db/receipts") else panic("a batch has finished")
+    receipts = contents_of("db/receipts")
     start = max(receipts.size - Int(lost_bytes), 0)
-    write_file("db/receipts", damaged(receipts, start, damage))
+    write_file("db/receipts", without_end(receipts, start, how))
     expect_kept_or_refused(2)
   })
 }

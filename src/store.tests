@@ -2,6 +2,7 @@ import system { FakeDisk }
 import ./batch_syntax { parse_batch }
 import ./chopping { chop_all }
 import ./sketches { Sketch }
+import ./store_files { written_size }
 import ./stories { Story }
 
 with Fs, Disk, FileInfo, FileControl = FakeDisk.new()
@@ -144,9 +145,8 @@ table Churn | steps: Str {
 
 type Churns = List<Churn> where 1 <= it.size <= 2
 
-// This leaves out the zeros at the end of a file, which the log keeps as room to grow.
 fn store_size() -> Int {
-  io.list_names("db").sum(name => io.read("db/{name}").find_last_where(byte => byte != 0) else 0)
+  io.list_names("db").sum(name => written_size(io.read("db/{name}")))
 }
 
 fn open_with_small_checkpoints() -> Store {
