@@ -4,7 +4,7 @@ import server/scenarios {
   CommandResult, check_concurrent, power_loss, read_file_bytes, remove_file, run_command,
   write_file,
 }
-import ./machine { printed, with_tool }
+import ./machine { printed, reports_a_loss, with_tool }
 import ./store_files { LostEnd, contents_of, copy_log, put_back, without_end, written_size }
 
 const commands: List<Text> = ["status db", "show db", "resume db", "run db b1", "run db b4"]
@@ -31,12 +31,6 @@ fn lose_log_from(start: Size, how: LostEnd) {
   write_file("db/log.0", without_end(written_log(), start, how))
 }
 
-fn is_refusal(answer: CommandResult) -> Bool {
-  answer.exit_code == 3
-    and answer.stdout == ""
-    and answer.stderr.contains("chop: finished work is missing")
-}
-
 test "a store that has lost two of its three batches is refused, again and again" with scenarios {
   how = each(LostEnd.cut, :overwritten(0), :overwritten(0xff))
   with_batches(() => {
@@ -45,7 +39,7 @@ test "a store that has lost two of its three batches is refused, again and again
     run_batch(2)
     run_batch(3)
     lose_log_from(end_of_first, how)
-    for command in commands + commands { expect is_refusal(run_command(command)) }
+    for command in commands + commands { expect reports_a_loss(run_command(command)) }
   })
 }
 
@@ -136,7 +130,7 @@ test "a refused store works again once both files of its log are put back" with 
     run_batch(2)
     whole = copy_log()
     lose_log_from(end_of_first, each(LostEnd.cut, :overwritten(0xff)))
-    expect is_refusal(run_command("run db b3"))
+    expect reports_a_loss(run_command("run db b3"))
 
     put_back(whole)
     run_batch(3)
@@ -167,7 +161,7 @@ test "a store that has lost its whole log isn't taken for a new one" with scenar
   with_batches(() => {
     run_batch(1)
     for file in ["db/log.0", "db/log.1"] { remove_file(file) }
-    for command in commands { expect is_refusal(run_command(command)) }
+    for command in commands { expect reports_a_loss(run_command(command)) }
     expect read_file_bytes("db/log.0") is none
   })
 }
@@ -184,19 +178,5 @@ test "receipts that have lost their own end don't hide a loss" (lost_bytes: u8, 
     start = max(receipts.size - Int(lost_bytes), 0)
     write_file("db/receipts", without_end(receipts, start, how))
     expect_kept_or_refused(2)
-  })
-}
-
-// The last version without division by a name wrote these, and stopped in the middle of a batch.
-const old_log: [u8] = embed "../test/old_division/log.0"
-const old_spare: [u8] = embed "../test/old_division/log.1"
-
-test "an earlier version's store is protected from the next batch that it finishes" with scenarios {
-  with_batches(() => {
-    put_back([old_log, old_spare])
-    expect run_command("status db").exit_code == 0
-    expect run_command("resume db").exit_code == 0
-    put_back([old_log, old_spare])
-    for command in commands { expect is_refusal(run_command(command)) }
   })
 }

@@ -30,6 +30,12 @@ pub fn store_failure(message: Str) -> CommandResult {
   CommandResult { ..refusal(message), exit_code: 3 }
 }
 
+pub fn reports_a_loss(answer: CommandResult) -> Bool {
+  answer.exit_code == 3
+    and answer.stdout == ""
+    and answer.stderr.contains("chop: finished work is missing")
+}
+
 pub data EndedPiece { job: Text, piece: Text }
 
 // The pieces that a trace says have committed or given up, in order.

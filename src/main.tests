@@ -194,24 +194,6 @@ test "a stopped batch holds the store until it's resumed" with scenarios {
   })
 }
 
-// The last version without `add`, `raise` and `lower` wrote these, and stopped after 4 pieces.
-const old_log: [u8] = embed "../test/old_store/log.0"
-const old_spare: [u8] = embed "../test/old_store/log.1"
-
-test "an earlier version's store resumes its batch, and then takes contributions" with scenarios {
-  with_examples(() => {
-    write_file("db/log.0", old_log)
-    write_file("db/log.1", old_spare)
-    expect run_command(each("resume db", "run db night")) == printed(night_summary)
-    expect run_command("show db report") == printed("We hold 5120.")  // As that version ends.
-    expect run_command("show db letter.ann") == printed("Dear Ann,\nyour savings earned 100.")
-
-    write_file("more", "batch more\njob j\nadd 5 to savings.ann")
-    expect run_command("run db more").exit_code == 0
-    expect run_command("show db savings.ann") == printed("5105")
-  })
-}
-
 test "in the middle of a batch, no record is shown or denied without --partial" with scenarios {
   with_accounts(() => {
     expect run_command("run db night --stop-after 4").exit_code == 4

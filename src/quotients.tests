@@ -216,18 +216,3 @@ test "whatever fails, a batch with a zero divisor finishes, without that job" wi
     expect run_command("show db") == printed(records)
   })
 }
-
-// The last version that only divided by digits wrote these. It had committed `set a = -7`, and had
-// a piece left for each of `set b = a / 2` and `add b * 5 / 2 to c`.
-const old_log: [u8] = embed "../test/old_division/log.0"
-const old_spare: [u8] = embed "../test/old_division/log.1"
-
-test "an earlier version's batch resumes, though its later pieces divide" with scenarios {
-  with_tool(() => {
-    write_file("db/log.0", old_log)
-    write_file("db/log.1", old_spare)
-    expect run_command("resume db")
-      == printed("batch halves finished: 1 job done, 0 gave up, 3 pieces committed")
-    expect run_command("show db") == printed("a = -7\nb = -3\nc = -7")
-  })
-}

@@ -1,0 +1,1 @@
+‚¥BÛà¡ß0ù¬GopeningX ©+,<ÚçÓO¨UŠLÂ[­ýg‡’*ò-Ù„e1
