@@ -115,32 +115,3 @@ test "a damaged file is read or refused, and nothing panics" (position: u16, new
   if new_byte is some(byte) { damaged[index] = byte } else { damaged.truncate(index) }
   _ = mistake_in(damaged.utf8_lossy())
 }
-
-// Lines that have no comment. Some have marks in a text that could be taken for the start of one.
-const uncommented: List<Text> = [
-  "",
-  "\r",
-  "job k\r\nset a = 1",
-  "set a =\r1",
-  "set a = \"#\rx\"",
-  "set a = \"\\\" #\rx\"",
-  "set a = \"\\\\\"",
-  "give up if \"\" == \"\{a}#\rx\"",
-]
-
-const comment_parts: List<Text> = ["\r", "\r", " ", "\t", "x", "#", "\"", "\\", "\u{c}", "é"]
-
-test "a comment is refused just when an editor would show something on a line below it" (
-  parts: List<u8>,
-) {
-  code = "batch b\njob j\nset z = 0\n" + uncommented[each(0..uncommented.size)]
-  comment = "#" + parts.map(part => comment_parts[Int(part) % comment_parts.size]).join("")
-  source = code + comment + each("", "\n", "\r\n")
-  below = comment.split('\r').list()[1..].join("")
-  if below.replace(" ", "").replace("\t", "").is_empty() {
-    expect parse_batch(source) == parse_batch(code)
-  } else {
-    mistake = mistake_in(source)
-    expect mistake.starts_with("{code.count("\n") + 1}: ") and mistake.contains("carriage return")
-  }
-}

@@ -1,10 +1,11 @@
-// These tests take the end off a store's log, as an incomplete copy or a bad sector would, and then
-// run the real main on it.
+// These tests take a store's files away, or the end off its log, as an incomplete copy or a bad
+// sector would, and then run the real main on it.
 import server/scenarios {
   CommandResult, check_concurrent, power_loss, read_file_bytes, remove_file, run_command,
   write_file,
 }
-import ./machine { printed, reports_a_loss, with_tool }
+import ./accounts { with_accounts }
+import ./machine { printed, reports_a_loss, store_failure, with_tool }
 import ./store_files { LostEnd, contents_of, copy_log, put_back, without_end, written_size }
 
 const commands: List<Text> = ["status db", "show db", "resume db", "run db b1", "run db b4"]
@@ -154,6 +155,13 @@ test "a log that's cut too deep to be read at all is also said to miss finished 
       expect answer.exit_code == 3 and answer.stdout == ""
       expect answer.stderr.contains("finished work is missing")
     }
+  })
+}
+
+test "a store that has lost a file isn't said not to be there" with scenarios {
+  with_accounts(() => {
+    remove_file("db/log.1")
+    expect run_command("show db") == store_failure("one of the store's two files is missing")
   })
 }
 

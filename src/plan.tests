@@ -1,7 +1,132 @@
-// Reads a plan as an operator would, and checks all that it says against the batch.
+// These tests run `plan` on examples. The last reads the plan of a generated batch as an operator
+// would, and checks all that it says against the batch.
+import server/scenarios { CommandResult, run_command, write_file }
+import ./accounts { with_examples }
 import ./batch_syntax { parse_batch }
 import ./chopping { chop_all }
+import ./machine { printed, refusal, with_tool }
 import ./sketches { Move, Sketch }
+
+test "a plan lists the pieces, and explains each rejected cut" with scenarios {
+  expected = """
+    job transfer: 2 pieces
+      piece 1: line 4
+      piece 2: lines 5-6
+        no cut between lines 5 and 6: it would close this cycle
+          conflict on balance.ann: transfer line 5 writes, report line 9 reads
+          same job: report lines 9 and 10
+          conflict on balance.bob: report line 10 reads, transfer line 6 writes
+          same job: transfer lines 6 and 5
+    job report: 3 pieces
+      piece 1: lines 9-10
+        no cut between lines 9 and 10: it would close this cycle
+          conflict on balance.ann: report line 9 reads, transfer line 5 writes
+          same job: transfer lines 5 and 6
+          conflict on balance.bob: transfer line 6 writes, report line 10 reads
+          same job: report lines 10 and 9
+      piece 2: line 11
+      piece 3: line 12
+    job interest: 3 pieces
+      piece 1: line 15
+      piece 2: line 16
+      piece 3: line 17
+    job reminder: 1 piece
+      piece 1: lines 20-21
+        no cut between lines 20 and 21: line 21 may give up
+    """
+  with_examples(() => { expect run_command("plan night") == printed(expected) })
+}
+
+test "a plan can be asked for one job, which is still judged among all" with scenarios {
+  with_examples(() => {
+    whole = run_command("plan night").stdout
+    report = "job report" + whole.split_text("job report").list()[1].cut_text("job interest").0
+    expect run_command("plan night --job report") == CommandResult { stdout: report }
+    expect run_command("plan night --job x") == refusal("there's no job x")
+  })
+}
+
+test "each shared total holds its own payments' letters together" with scenarios {
+  source = """
+    batch branches
+    job pay0
+      set fees.0 = fees.0 + 1
+      set balance.0 = balance.0 - 1
+    job pay1
+      set fees.0 = fees.0 + 1
+      set balance.1 = balance.1 - 1
+    job pay2
+      set fees.1 = fees.1 + 1
+      set balance.2 = balance.2 - 1
+    job pay3
+      set fees.1 = fees.1 + 1
+      set balance.3 = balance.3 - 1
+    job letters
+      set letter.0 = "You hold \{balance.0}."
+      set letter.1 = "You hold \{balance.1}."
+      set letter.2 = "You hold \{balance.2}."
+      set letter.3 = "You hold \{balance.3}."
+    """
+  plan = """
+    job pay0: 1 piece
+      piece 1: lines 3-4
+        no cut between lines 3 and 4: it would close this cycle
+          conflict on fees.0: pay0 line 3 writes, pay1 line 6 writes
+          same job: pay1 lines 6 and 7
+          conflict on balance.1: pay1 line 7 writes, letters line 16 reads
+          same job: letters lines 16 and 15
+          conflict on balance.0: letters line 15 reads, pay0 line 4 writes
+          same job: pay0 lines 4 and 3
+    job pay1: 1 piece
+      piece 1: lines 6-7
+        no cut between lines 6 and 7: it would close this cycle
+          conflict on fees.0: pay1 line 6 writes, pay0 line 3 writes
+          same job: pay0 lines 3 and 4
+          conflict on balance.0: pay0 line 4 writes, letters line 15 reads
+          same job: letters lines 15 and 16
+          conflict on balance.1: letters line 16 reads, pay1 line 7 writes
+          same job: pay1 lines 7 and 6
+    job pay2: 1 piece
+      piece 1: lines 9-10
+        no cut between lines 9 and 10: it would close this cycle
+          conflict on fees.1: pay2 line 9 writes, pay3 line 12 writes
+          same job: pay3 lines 12 and 13
+          conflict on balance.3: pay3 line 13 writes, letters line 18 reads
+          same job: letters lines 18 and 17
+          conflict on balance.2: letters line 17 reads, pay2 line 10 writes
+          same job: pay2 lines 10 and 9
+    job pay3: 1 piece
+      piece 1: lines 12-13
+        no cut between lines 12 and 13: it would close this cycle
+          conflict on fees.1: pay3 line 12 writes, pay2 line 9 writes
+          same job: pay2 lines 9 and 10
+          conflict on balance.2: pay2 line 10 writes, letters line 17 reads
+          same job: letters lines 17 and 18
+          conflict on balance.3: letters line 18 reads, pay3 line 13 writes
+          same job: pay3 lines 13 and 12
+    job letters: 2 pieces
+      piece 1: lines 15-16
+        no cut between lines 15 and 16: it would close this cycle
+          conflict on balance.0: letters line 15 reads, pay0 line 4 writes
+          same job: pay0 lines 4 and 3
+          conflict on fees.0: pay0 line 3 writes, pay1 line 6 writes
+          same job: pay1 lines 6 and 7
+          conflict on balance.1: pay1 line 7 writes, letters line 16 reads
+          same job: letters lines 16 and 15
+      piece 2: lines 17-18
+        no cut between lines 17 and 18: it would close this cycle
+          conflict on balance.2: letters line 17 reads, pay2 line 10 writes
+          same job: pay2 lines 10 and 9
+          conflict on fees.1: pay2 line 9 writes, pay3 line 12 writes
+          same job: pay3 lines 12 and 13
+          conflict on balance.3: pay3 line 13 writes, letters line 18 reads
+          same job: letters lines 18 and 17
+    """
+  with_tool(() => {
+    write_file("jobs", source)
+    expect run_command("plan jobs") == printed(plan)
+  })
+}
 
 // A step, as it's found by its line in the file.
 data Listed { job: Text, move: Move }
