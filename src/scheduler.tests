@@ -4,24 +4,16 @@ import ./batch_syntax { parse_batch }
 import ./chopping { ChoppedJob, Verdict, chop, chop_all, judge_cuts }
 import ./conflicts { Conflicts }
 import ./cycles { cycle_groups }
-import ./ledger { BatchId }
+import ./in_memory { begin_jobs, begin_story, ledger_after, run, take_all_turns }
 import ./reports { describe_record }
 import ./serial_orders { serial_order }
 import ./sketches { Outcome, Sketch }
 import ./stories { Story }
 
-fn begin(edit ledger: Ledger, name: Str, take jobs: List<ChoppedJob>) {
-  ledger.begin(BatchId { name, digest: [0; 32] }, jobs)
-}
-
-// Runs a whole batch in the scheduler's own order.
-fn run(edit ledger: Ledger, source: Str) -> List<Turn> {
-  batch = parse_batch(source)
-  begin(edit ledger, batch.name, chop_all(batch.jobs))
-  var scheduler = Scheduler(ledger), turns = List<Turn>()
-  while not scheduler.is_done() { turns.push(scheduler.take_turn(edit ledger)) }
-  ledger.finish()
-  turns
+// How many steps of its piece the job has run, and what they've set, if it has begun one.
+pub fn work_under_way(scheduler: Scheduler, job: Size) -> (Size, Changes)? {
+  attempt = try scheduler.attempts.get(job)
+  (attempt.steps_done, attempt.changes)
 }
 
 // Gives each turn to any job that's ready, and now and then forgets all but the ledger, as a kill
@@ -45,9 +37,8 @@ fn interleave_at_random(edit ledger: Ledger, edit rng: Rng) -> List<Int> {
 }
 
 fn run_at_random(sketch: Sketch, jobs: [ChoppedJob], edit rng: Rng) -> Outcome {
-  var ledger = Ledger()
-  _ = run(edit ledger, sketch.opening_source())
-  begin(edit ledger, "sketch", jobs)
+  var ledger = ledger_after(sketch.opening_source())
+  begin_jobs(edit ledger, "sketch", jobs)
   _ = interleave_at_random(edit ledger, edit rng)
   gave_up = ledger.open_jobs().map(progress => progress.gave_up_at is not none)
   ledger.finish()
@@ -91,14 +82,11 @@ test "that test would notice a cut on a cycle" {
 
 // Returns false if the batch isn't admitted.
 fn expect_serial_runs(story: Story, edit rng: Rng) -> Bool {
-  var opened = Ledger()
-  _ = run(edit opened, story.opening_source())
-  batch = parse_batch(story.source())
-  admit(batch.jobs, opened.records) catch _ { return false }
-  jobs = chop_all(batch.jobs)
+  begun = begin_story(story)
+  admit(parse_batch(story.source()).jobs, begun.records) catch _ { return false }
+  jobs = begun.open_jobs().map(progress => progress.job)
   for _ in 0..4 {
-    var ledger = copy opened
-    begin(edit ledger, "story", jobs)
+    var ledger = copy begun
     expected = story.one_at_a_time(serial_order(jobs, interleave_at_random(edit ledger, edit rng)))
     ledger.finish()
     names = ledger.records.keys().sorted()
@@ -119,39 +107,6 @@ test "a batch is admitted exactly when no step can get stuck, and then none does
   story = Story.from_seed(seed, max_jobs: 4, max_steps: 6, slips: each(0.03, 0.15))
   var rng = random.stream(seed, 1)
   expect expect_serial_runs(story, edit rng) == not story.can_get_stuck()
-}
-
-test "a piece commits just the variables whose values a later piece reads" (seed: u32) {
-  story = Story.from_seed(seed, max_jobs: 4, max_steps: 12)
-  jobs = chop_all(parse_batch(story.source()).jobs)
-  var ledger = Ledger()
-  _ = run(edit ledger, story.opening_source())
-  for turn in run(edit ledger, story.source()) {
-    if turn.event is :ran(_, some(end)) and end.ending is :committed(changes) {
-      pieces = jobs[end.job].pieces
-      start = pieces[..end.piece].sum(piece => piece.size)
-      expect changes.variables.keys().sorted()
-        == story.handed_on(end.job, start, start + pieces[end.piece].size)
-    }
-  }
-}
-
-test "after any turn, a job holds just the values that it will read again" (seed: u32) {
-  story = Story.from_seed(seed, max_jobs: 4, max_steps: 12)
-  var ledger = Ledger()
-  _ = run(edit ledger, story.opening_source())
-  begin(edit ledger, "story", chop_all(parse_batch(story.source()).jobs))
-  var scheduler = Scheduler(ledger)
-  while not scheduler.is_done() {
-    job = scheduler.take_turn(edit ledger).job
-    progress = ledger.open_jobs()[job]
-    start = progress.job.pieces[..progress.pieces_done].sum(piece => piece.size)
-    expect progress.variables.keys().sorted() == story.handed_on(job, 0, start)
-    if scheduler.attempts.get(job) is some(attempt) {
-      expect attempt.changes.variables.keys().sorted()
-        == story.handed_on(job, start, start + attempt.steps_done)
-    }
-  }
 }
 
 test "generated batches have both cuts and cycles, and slips get some of them refused" {
@@ -180,9 +135,8 @@ test "generated batches have steps that divide by zero, and others that only mig
     lines = steps
       .filter(step => step.may_give_up() and step.action is not :give_up_if(_, _, _))
       .map(step => step.line)
-    var ledger = Ledger()
-    _ = run(edit ledger, story.opening_source())
-    for turn in run(edit ledger, story.source()) {
+    var ledger = begin_story(story)
+    for turn in take_all_turns(edit ledger) {
       if turn.event is :ran(line, end) and lines.has(line) {
         if end?.ending is some(:gave_up(_)) { zeros += 1 } else { others += 1 }
       }
@@ -190,6 +144,31 @@ test "generated batches have steps that divide by zero, and others that only mig
   }
 
   expect zeros > 20 and others > 20
+}
+
+test "generated batches have pieces that contribute to one record at the same time" {
+  var overlapping = 0
+  for seed in u32(0)..50 {
+    story = Story.from_seed(seed, max_jobs: 24, max_steps: 10)
+    var ledger = begin_story(story)
+    var scheduler = Scheduler(ledger)
+    while not scheduler.is_done() and not scheduler.shares_a_total() {
+      _ = scheduler.take_turn(edit ledger)
+    }
+
+    if not scheduler.is_done() { overlapping += 1 }
+  }
+
+  expect overlapping > 10
+}
+
+fn Scheduler.shares_a_total(self) -> Bool {
+  totals = @attempts.values()
+    .filter(attempt => attempt.locks_missing == 0)
+    .flat_map(
+      attempt => attempt.needs.keys().filter(record => attempt.needs[record] is :contribute(_))
+    )
+  Set.of(totals).size < totals.size
 }
 
 test "a short job waits for one piece of a long job, and not for all of it" {
@@ -202,8 +181,7 @@ test "a short job waits for one piece of a long job, and not for all of it" {
 }
 
 test "a job that gives up changes nothing, though it saw its own writes" {
-  var ledger = Ledger()
-  _ = run(edit ledger, "batch a\njob j\nset n = 1")
+  var ledger = ledger_after("batch a\njob j\nset n = 1")
   _ = run(edit ledger, "batch b\njob j\nset n = 2\nset m = 2\ngive up if n == 2\nset k = 3")
   expect ledger.records.keys() == ["n"] and ledger.records["n"].plain_text() == "1"
 }
@@ -213,8 +191,7 @@ test "each comparison gives up when it should" {
     each(("<", "+--"), ("<=", "++-"), ("==", "-+-"), ("!=", "+-+"), (">=", "-++"), (">", "--+"))
   (lefts, right) = each((["-10", "9", "10"], "9"), ([`"10"`, `"9"`, `"a"`], `"9"`))
   for index, left in lefts {
-    var ledger = Ledger()
-    _ = run(edit ledger, "batch b\njob j\ngive up if {left} {symbol} {right}")
+    ledger = ledger_after("batch b\njob j\ngive up if {left} {symbol} {right}")
     expect ledger.finished["b"].give_ups.size == if expected[index] == '+' { 1 } else { 0 }
   }
 }
@@ -235,8 +212,7 @@ test "a contribution creates its record or changes it, and its job sees that" {
 
   // With a last step that may give up, the job is one piece.
   ending = each("", "give up if 1 == 2")
-  var ledger = Ledger()
-  _ = run(edit ledger, "batch b\njob j\n{steps}\nset seen = x\n{ending}")
+  ledger = ledger_after("batch b\njob j\n{steps}\nset seen = x\n{ending}")
   expect ledger.records["x"].plain_text() == expected
   expect ledger.records["seen"].plain_text() == expected
 }
@@ -253,36 +229,8 @@ test "pieces that contribute alike never wait, and one that gives up takes only 
     """)
   (opening, expected) =
     each(("", "410 3 -3"), ("job j\nset sum = 1000\nset high = 9\nset low = 9", "1410 9 -3"))
-  var ledger = Ledger()
-  _ = run(edit ledger, "batch a\n{opening}")
+  var ledger = ledger_after("batch a\n{opening}")
   turns = run(edit ledger, "batch b\n" + jobs.join(""))
   expect turns[..5].all(turn => turn.event == :asked_for_locks([]))
   expect ["sum", "high", "low"].map(name => ledger.records[name].plain_text()).join(" ") == expected
-}
-
-test "generated batches have pieces that contribute to one record at the same time" {
-  var overlapping = 0
-  for seed in u32(0)..50 {
-    story = Story.from_seed(seed, max_jobs: 24, max_steps: 10)
-    var ledger = Ledger()
-    _ = run(edit ledger, story.opening_source())
-    begin(edit ledger, "story", chop_all(parse_batch(story.source()).jobs))
-    var scheduler = Scheduler(ledger)
-    while not scheduler.is_done() and not scheduler.shares_a_total() {
-      _ = scheduler.take_turn(edit ledger)
-    }
-
-    if not scheduler.is_done() { overlapping += 1 }
-  }
-
-  expect overlapping > 10
-}
-
-fn Scheduler.shares_a_total(self) -> Bool {
-  totals = @attempts.values()
-    .filter(attempt => attempt.locks_missing == 0)
-    .flat_map(
-      attempt => attempt.needs.keys().filter(record => attempt.needs[record] is :contribute(_))
-    )
-  Set.of(totals).size < totals.size
 }
