@@ -1,6 +1,7 @@
 #!/bin/sh
 # Runs a night of 100,000 jobs through the built program, $PROGRAM, and kills it again and again.
 set -eu
+. "$(dirname "$0")/helpers.sh"
 
 accounts=100000
 
@@ -24,31 +25,12 @@ awk -v n=$accounts 'BEGIN {
   }
 }' > night
 
-expect_equal() {
-  [ "$2" = "$3" ] || { echo "$1: expected $3, but got $2"; exit 1; }
-}
-
 "$PROGRAM" plan night > plan
 expect_equal "jobs in the plan" "$(grep -c '^job ' plan)" $((accounts + 2))
 grep -qx 'job count: 100,000 pieces' plan
 
 "$PROGRAM" run db opening > out 2> err
-
-# Each run is killed once it has traced 100,000 lines. It can't get far beyond them, since it waits
-# for room in the pipe.
-mkfifo trace
-for _ in 1 2 3; do
-  "$PROGRAM" run db night --trace > trace 2> err &
-  run=$!
-  exec 3< trace
-  head -n 100000 <&3 > traced
-  kill -KILL $run
-  wait $run 2> err || true
-  exec 3<&-
-  "$PROGRAM" status db > status
-  grep -q '^batch night is unfinished' status
-done
-
+kill_night 3 100000
 "$PROGRAM" resume db > summary 2> err
 grep -q '^batch night finished' summary
 made=$((accounts - $(grep -c 'gave up at line' summary)))

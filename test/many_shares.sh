@@ -2,15 +2,12 @@
 # Runs 100,000 jobs that divide by records, one job of 100,000 divisions, and a division of very
 # long numbers through the built program, $PROGRAM.
 set -eu
+. "$(dirname "$0")/helpers.sh"
 
 n=100000
 
 # Each command takes a second or two.
 ulimit -t 20
-
-expect_equal() {
-  [ "$2" = "$3" ] || { echo "$1: expected $3, but got $2"; exit 1; }
-}
 
 # The counts go from -4 to 5, so every tenth job gives up.
 awk -v n=$n 'BEGIN {

@@ -2,15 +2,12 @@
 # Runs 100,000 jobs that contribute to shared records beside as many that read them, and one job of
 # 100,000 contributions, through the built program, $PROGRAM.
 set -eu
+. "$(dirname "$0")/helpers.sh"
 
 n=100000
 
 # Each command takes a second or two. If it compared the jobs in pairs, it would take minutes.
 ulimit -t 20
-
-expect_equal() {
-  [ "$2" = "$3" ] || { echo "$1: expected $3, but got $2"; exit 1; }
-}
 
 printf 'batch opening\njob open\nset fees = 0\nset count = 0\n' > opening
 
@@ -36,22 +33,7 @@ for stretch in 1 $n; do
 
   rm -rf db
   "$PROGRAM" run db opening > out 2> err
-
-  # Each run is killed once it has traced 300,000 lines.
-  rm -f trace
-  mkfifo trace
-  for _ in 1 2; do
-    "$PROGRAM" run db night --trace > trace 2> err &
-    run=$!
-    exec 3< trace
-    head -n 300000 <&3 > traced
-    kill -KILL $run
-    wait $run 2> err || true
-    exec 3<&-
-    "$PROGRAM" status db > status
-    grep -q '^batch night is unfinished' status
-  done
-
+  kill_night 2 300000
   "$PROGRAM" resume db > out 2> err
   "$PROGRAM" show db > records
   expect_equal "audits without a gap" "$(grep -c '^gap.* = 0$' records)" $n
