@@ -60,3 +60,11 @@ test "its record isn't a text in the store, or anywhere in the batch" {
   expect verdict_on("job j\n{step}\njob k\nset a = t")
     == "5: a has to stay a number, since line 3 needs one"
 }
+
+test "the contribution that needs a number is named, even if it comes after the refused step" {
+  expect verdict_on("job j\nset a = 1\nset a = t\njob k\n{each_contribution("a", "1")}")
+    == "4: a has to stay a number, since line 6 needs one"
+  expect verdict_on("job j\nset a = 1\nset a = t") == "4: a has to stay a number"
+  expect verdict_on("job j\n{each_contribution("n", "1")}\nset n = t")
+    == "4: n has to stay a number"
+}

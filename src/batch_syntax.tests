@@ -16,7 +16,7 @@ const sample = """
     lower low to fee
   """
 
-fn mistake_in(source: Str) -> Text {
+pub fn mistake_in(source: Str) -> Text {
   _ = parse_batch(source) catch e { return "{e.line}: {e.message}" }
   "none"
 }

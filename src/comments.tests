@@ -1,6 +1,6 @@
 // Where a comment begins and ends, above all in a file that has lone carriage returns.
 import server/scenarios { run_command, write_file }
-import ./batch_syntax { SyntaxError, parse_batch }
+import ./batch_syntax { mistake_in, parse_batch }
 import ./machine { printed, printed_by_new_store, refusal, with_tool }
 
 const hidden_line = "a carriage return doesn't end a comment, so use a line feed"
@@ -54,9 +54,19 @@ test "a comment is refused just when an editor would show something on a line be
   if below.replace(" ", "").replace("\t", "").is_empty() {
     expect parse_batch(source) == parse_batch(code)
   } else {
-    expect parse_batch(source) fails SyntaxError {
-      line: code.count("\n") + 1,
-      message: hidden_line,
-    }
+    expect mistake_in(source) == "{code.count("\n") + 1}: {hidden_line}"
   }
+}
+
+test "a hidden line is reported ahead of any other mistake in its line" {
+  (step, is_comment) = each(
+    (`set = 1`, true),
+    (`set a = "\q"`, true),
+    (`set a = "{"`, true),
+    (`set a = \"`, true),
+    (`set a = "\"`, false),
+    (`set a = \\"`, false),
+  )
+  mistake = mistake_in("batch b\njob j\n{step} # note\rset b = 1")
+  expect mistake.starts_with(if is_comment { "3: {hidden_line}" } else { "3: column " })
 }

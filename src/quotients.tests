@@ -180,6 +180,27 @@ test "a plan says that a step which divides by a record may give up" with scenar
   })
 }
 
+test "so may one whose divisor is only numbers, but just if they come to zero" with scenarios {
+  jobs = """
+    batch rates
+    job other
+      set z = 1
+    job daily
+      set a = 1
+      set b = a / (1 - 1)
+      set c = 2880 / (24 * 60)
+      set d = c / -2
+    """
+  plan = """
+    job daily: 3 pieces
+      piece 1: lines 5-6
+        no cut between lines 5 and 6: line 6 may give up
+      piece 2: line 7
+      piece 3: line 8
+    """
+  after_day(jobs, () => { expect run_command("plan jobs --job daily") == printed(plan) })
+}
+
 // Cyd's zero comes after it has added to a total that it shares with Ann. The average is the same
 // before and after Ann's payment, but not halfway through it.
 const busy_night = """

@@ -4,7 +4,7 @@ import server/scenarios { CommandResult, run_command, write_file }
 import ./accounts { night_summary, opened, with_accounts }
 import ./batch_syntax { parse_batch }
 import ./chopping { chop_all }
-import ./machine { ended_pieces, printed, refusal, with_store, with_tool }
+import ./machine { ended_pieces, printed, refusal, store_failure, with_store, with_tool }
 import ./serial_orders { serial_order }
 import ./stories { Story }
 
@@ -67,6 +67,51 @@ test "`status` leaves out the jobs that are done or gave up" with scenarios {
     )
     expect run_command("run db jobs --stop-after 3").exit_code == 4
     expect run_command("status db") == printed(status)
+  })
+}
+
+test "a stopped batch keeps its give-ups and its texts, until the log is lost" with scenarios {
+  first = """
+    batch first
+    job short
+      set a = 1
+    job quit
+      give up if "9" > "10"
+    job long
+      let who = "Ann \\"#1\\"" # a "comment"
+      set b = 2880 / (24 * 60)
+      set letter = "Dear \{who}"
+    """
+  unfinished = """
+    batch first is unfinished: 1 job done, 1 gave up, 1 left, 2 pieces committed
+      job quit gave up at line 5
+    """
+  finished = """
+    batch first finished: 2 jobs done, 1 gave up, 4 pieces committed
+      job quit gave up at line 5
+    """
+  with_tool(() => {
+    write_file("first", first)
+    stopped = run_command("run db first --stop-after 3")
+    expect stopped.exit_code == 4 and stopped.stdout == unfinished + "\n"
+    expect run_command("status db")
+      == printed("{unfinished}\n  job long has committed 1 of 3 pieces")
+    expect run_command("show db")
+      == refusal("batch first is unfinished, and --partial would show jobs half done")
+    expect run_command("run db first") == printed(finished)
+
+    write_file(
+      "kinds",
+      "batch kinds\njob count\n  add 1 to sent\njob label\n  set sent = \"yes\"\n",
+    )
+    expect run_command("run db kinds")
+      == refusal("line 5: sent has to stay a number, since line 3 needs one")
+    expect run_command("show db") == printed("a = 1\nb = 2\n" + `letter = "Dear Ann \"#1\""`)
+
+    write_file("db/log.0", "")
+    expect run_command("status db") == store_failure(
+      "the journal is damaged. Until the store is restored, finished work is missing"
+    )
   })
 }
 
