@@ -1,11 +1,13 @@
 // Keeps a ledger in a folder, as a write-ahead log of its changes. A piece's writes and the fact
 // that it has ended are in one entry, so a crash keeps both or neither.
-import bytes { Bytes }
+import bytes
 import error
 import io
 import server/wal { BlockingLog }
+import ./checkpoints { Checkpoints }
 import ./chopping { ChoppedJob }
-import ./ledger { BatchId, Ledger, PieceEnd }
+import ./entries { Entry, apply }
+import ./ledger { BatchId, Ledger }
 import ./receipts { Loss, Receipts, receipts_file }
 import ./scheduler { Scheduler, Turn }
 import ./typing { Typing }
@@ -13,30 +15,6 @@ import ./unsaved { Unsaved }
 
 const log_name = "log"
 const read_attempts = 10
-
-// A batch is saved as it was cut, so that a later version resumes it with the same pieces.
-type Entry =
-  | snapshot(Ledger)
-  | begun(id: BatchId, jobs: List<ChoppedJob>)
-  | pieces_ended(List<PieceEnd>)
-  | finished
-  | padding(List<u8>)  // Changes nothing, but makes a checkpoint due.
-
-Entry is Bytes { is_saved = true }
-
-// The size of the latest entry that had a batch's steps, and whether that's the log's checkpoint.
-type BatchEntry { bytes: Size = 0, is_checkpoint: Bool = false }
-
-fn BatchEntry.note(edit self, entry: Entry, size: Size) {
-  match entry {
-    :begun(_, _) => self = BatchEntry { bytes: size }
-    :snapshot(ledger) if ledger.open is not none => self = BatchEntry {
-      bytes: size,
-      is_checkpoint: true,
-    }
-    else => {}
-  }
-}
 
 // The ledger runs ahead of the log by the pieces in `unsaved`. That's safe because they're saved in
 // the order that they ended: a crash never keeps a piece and loses one whose writes it read.
@@ -46,8 +24,7 @@ pub unique type Store {
   log: BlockingLog,
   pub readonly ledger: Ledger,
   unsaved: Unsaved = Unsaved(),
-  batch_entry: BatchEntry,
-  least_growth: Size = 4 * 1024 * 1024,  // How far the log grows before any checkpoint.
+  checkpoints: Checkpoints,
 }
 
 // Creates the store if it's missing, and keeps other writers out.
@@ -60,12 +37,12 @@ pub fn Store.open(folder: Path) -> Store {
     fail e
   }
 
-  Replay { ledger, batch_entry, .. } = take replay
+  Replay { ledger, checkpoints, .. } = take replay
 
   // Another run may have added receipts before the log was ours, or been killed before it could.
   receipts = read_receipts(folder)
   receipts.check(ledger)
-  store = Store { folder, log, ledger, batch_entry }
+  store = Store { folder, log, ledger, checkpoints }
   if receipts != Receipts.of(store.ledger) { store.save_receipts() }
   store
 }
@@ -87,14 +64,14 @@ pub fn has_store(folder: Path) -> Bool { has_log(folder) or io.exists(receipts_f
 // What has been read of a log so far.
 type Replay {
   ledger: Ledger = Ledger(),
-  batch_entry: BatchEntry = BatchEntry {},
+  checkpoints: Checkpoints = Checkpoints(),
   is_understood: Bool = true,
 }
 
 fn Replay.add(edit self, record: [u8]) -> Bool {
   @is_understood = false
   entry = bytes.try_decode<Entry>(record) else return false
-  @batch_entry.note(entry, record.size)
+  @checkpoints.note(entry, record.size)
   apply(edit @ledger, entry) catch _ { return false }
   @is_understood = true
   true
@@ -105,16 +82,6 @@ fn Replay.add(edit self, record: [u8]) -> Bool {
 fn Replay.check_for_loss(self, failure: error.Error, receipts: Receipts) {
   if failure.cause is :damaged and @is_understood and not receipts.finished.is_empty() {
     fail Loss.log(failure.operator_message())
-  }
-}
-
-fn apply(edit ledger: Ledger, take entry: Entry) {
-  match take entry {
-    :snapshot(saved) => ledger = saved
-    :begun(id, jobs) => ledger.begin(id, jobs)
-    :pieces_ended(ends) => for end in ends { ledger.end_piece(end) }
-    :finished => ledger.finish()
-    :padding(_) => {}
   }
 }
 
@@ -152,15 +119,7 @@ pub fn Store.save(edit self) {
   claim if @unsaved_count() != (old self).unsaved_count() { BlockingLog.append returned _ }
 
   @append_unsaved()
-
-  // Each entry may have the whole of a long report, so the log can't wait for the batch to end. But
-  // this checkpoint has all of the steps, so it's only worth making for a log that's grown by more.
-  @log.set_checkpoint_size(2 * max(@batch_entry.bytes, @least_growth))
-  @log.checkpoint_if_due(put => {
-    record = snapshot_of(@ledger)
-    @batch_entry = BatchEntry { bytes: record.size, is_checkpoint: true }
-    put(record)
-  })
+  @checkpoints.after_save(edit @log, @ledger)
 }
 
 fn Store.append_unsaved(edit self) {
@@ -169,27 +128,12 @@ fn Store.append_unsaved(edit self) {
   @unsaved = Unsaved()
 }
 
-fn snapshot_of(ledger: Ledger) -> List<u8> { bytes.encode(Entry.snapshot(ledger)) }
-
 pub fn Store.finish(edit self) {
   @append_unsaved()
   @save_receipts()  // A reader may report the batch as soon as the log says that it's finished.
   @record(:finished)
   @save_receipts()
-  @shrink_log()
-}
-
-// No checkpoint is due until the log has grown by the size of the last. If that was mostly the
-// finished batch, every command would go on reading it for many nights, so the log is padded.
-fn Store.shrink_log(edit self) {
-  stale_bytes = if @batch_entry.is_checkpoint { @batch_entry.bytes } else { 0 }
-  if stale_bytes > @least_growth and stale_bytes > 2 * snapshot_of(@ledger).size {
-    padding = bytes.encode(Entry.padding(List.filled(stale_bytes, u8(0))))
-    @log.append(padding) catch _ { return }  // The batch is safe, as when a checkpoint fails.
-  }
-
-  @log.set_checkpoint_size(@least_growth)
-  @log.checkpoint_if_due(put => put(snapshot_of(@ledger)))
+  @checkpoints.after_batch(edit @log, @ledger)
 }
 
 fn Store.save_receipts(self) {
@@ -201,7 +145,7 @@ fn Store.save_receipts(self) {
 // The entry is applied first, so that the log never gets one that a replay would refuse.
 fn Store.record(edit self, take entry: Entry) {
   record = bytes.encode(entry)
-  @batch_entry.note(entry, record.size)
+  @checkpoints.note(entry, record.size)
   apply(edit @ledger, entry) catch _ { panic("the caller has checked the ledger's state") }
   @log.append(record)
 }

@@ -34,7 +34,7 @@ test "a store reads back as it was at its last save, variables and all" {
 
 test "checkpoints keep the log small, and keep the records and the finished batches" {
   var store = Store.open("db")
-  store.least_growth = 1000
+  store.checkpoints.least_growth = 1000
   for night in 0..20 {
     store.run("batch n{night}\njob j\nset a = \"{"x".repeat(5000)}{night}\"")
   }
@@ -151,7 +151,7 @@ fn store_size() -> Int {
 
 fn open_with_small_checkpoints() -> Store {
   var store = Store.open("db")
-  store.least_growth = 1000
+  store.checkpoints.least_growth = 1000
   store
 }
 
@@ -185,5 +185,5 @@ test "whatever a batch rewrites, the store stays in step with the batch and its 
 
   store.finish()
   expect read_ledger("db") == store.ledger
-  expect store_size() < 3 * bytes.encode(store.ledger).size + 2 * store.least_growth
+  expect store_size() < 3 * bytes.encode(store.ledger).size + 2 * store.checkpoints.least_growth
 }
