@@ -9,9 +9,10 @@ import ./batch_syntax { SyntaxError, parse_batch }
 import ./ledger { BatchId, Ledger }
 import ./plan { describe_plan }
 import ./receipts { Loss }
+import ./replay { has_store, read_ledger }
 import ./reports { describe_record, describe_status, describe_summary }
 import ./runner { Refusal, RunOptions, drive, submit }
-import ./store { Store, has_store, read_ledger }
+import ./store { Store }
 
 // Cuts long batch jobs into separately committed pieces, where other jobs can't tell.
 data Options { command: Command }

@@ -1,6 +1,8 @@
+import error
 import system { FakeDisk }
 import ./batch_syntax { parse_batch }
 import ./chopping { chop_all }
+import ./replay { read_ledger }
 import ./sketches { Sketch }
 import ./store_files { written_size }
 import ./stories { Story }
@@ -57,6 +59,15 @@ test "an entry that can't be read is refused, and not skipped" {
   store.log.append("not an entry")
   store.run("batch b\njob j\nset a = 1")
   expect read_ledger("db") fails error.Error { cause: :damaged, .. }
+}
+
+test "such an entry isn't taken for a loss, whatever has finished before it" {
+  var store = Store.open("db")
+  store.run("batch b\njob j\nset a = 1")
+  store.log.append("not an entry")
+  wal.ended(take store.log)
+  expect read_ledger("db") fails error.Error { cause: :damaged, .. }
+  expect Store.open("db") fails error.Error { cause: :damaged, .. }
 }
 
 test "however the pieces are grouped, each save reads back as the ledger" (seed: u32, group: u8) {
