@@ -63,7 +63,7 @@ fn expect_whole_batches(count: Int) {
 }
 
 // Otherwise the tests below would pass without trying a checkpoint.
-test "each bulky batch ends in a checkpoint, which drops its filler" with scenarios {
+test "each bulky batch ends in a checkpoint, which leaves out its filler" with scenarios {
   earlier = each(0, 1)
   with_checkpoints(earlier, () => {
     expect run_command(run_bulky).exit_code == 0
@@ -113,7 +113,7 @@ test "a checkpoint doesn't mislead a command that runs at the same time" with sc
 }
 
 // With a sync after each piece, this saves its filler twice, which is enough for a checkpoint in
-// the middle of a batch. Another at its end drops the filler.
+// the middle of a batch. Another at its end leaves the filler out.
 const run_churning = "run db churning --sync-every 1"
 
 fn with_churning_batch(scene: fn()) {

@@ -2,7 +2,7 @@
 // batches have finished. A running batch and a replayed log both change it through these methods.
 import bytes { Bytes }
 import ./chopping { ChoppedJob }
-import ./scratch { Scratch, forget, is_scratch_of }
+import ./last_uses { LastUses, are_last_uses_of, forget }
 import ./values { Value }
 
 // `digest` is a hash of the batch's file, to tell a repeated command from a reused name.
@@ -21,12 +21,14 @@ pub data Progress {
   pieces_done: Size = 0,
   gave_up_at: Int? = none,
   variables: Map<Text, Value> = Map(),
-  scratch: Scratch = Scratch {},
+  last_uses: LastUses = LastUses {},
 }
 
+pub Progress is Bytes { last_uses as "scratch" }  // Stores have the field under its first name.
+
 // The variables whose earlier values are no use once this piece has committed.
-pub fn Progress.spent_by(self, piece: Size) -> List<Text> {
-  @scratch.spent_by(piece, @job.pieces[piece].size)
+pub fn Progress.forgotten_by(self, piece: Size) -> List<Text> {
+  @last_uses.in_steps(piece, @job.pieces[piece].size)
 }
 
 pub fn Progress.is_over(self) -> Bool {
@@ -93,13 +95,13 @@ pub fn Ledger.begin(edit self, id: BatchId, take jobs: List<ChoppedJob>) {
         each.job == (old jobs)[number]
           and each.pieces_done == 0
           and each.gave_up_at is none
-          and is_scratch_of(each.scratch, each.job)
+          and are_last_uses_of(each.last_uses, each.job)
       }
   }
 
   if @open is not none or @finished.has(id.name) { fail OutOfTurn {} }
   var progress = List<Progress>()
-  for job in take jobs { progress.push(Progress { scratch: Scratch(job), job }) }
+  for job in take jobs { progress.push(Progress { last_uses: LastUses(job), job }) }
   @open = OpenBatch { id, jobs: progress }
 }
 
@@ -152,7 +154,7 @@ pub fn Ledger.end_piece(edit self, end: PieceEnd) {
     }
     :committed(changes) => {
       overlay(edit @records, changes.records)
-      forget(edit progress.variables, progress.spent_by(end.piece))
+      forget(edit progress.variables, progress.forgotten_by(end.piece))
       overlay(edit progress.variables, changes.variables)
       progress.pieces_done += 1
     }
@@ -160,16 +162,17 @@ pub fn Ledger.end_piece(edit self, end: PieceEnd) {
 }
 
 pub spec fn has_advanced(was: Progress, now: Progress, ending: Ending) -> Bool {
-  identical(now.job, was.job) and identical(now.scratch, was.scratch) and match ending {
+  identical(now.job, was.job) and identical(now.last_uses, was.last_uses) and match ending {
     :gave_up(line) =>
       now.gave_up_at == line and now.pieces_done == 0 and identical(now.variables, was.variables)
     :committed(changes) => now.gave_up_at is none
       and now.pieces_done == was.pieces_done + 1
       and every name: Text {
-        is_spent = was.scratch.spends(was.pieces_done, was.job.pieces[was.pieces_done].size, name)
+        is_forgotten =
+          was.last_uses.has(was.pieces_done, was.job.pieces[was.pieces_done].size, name)
         now.variables.get(name)
           == (changes.variables.get(name)
-            else if is_spent { none } else { was.variables.get(name) })
+            else if is_forgotten { none } else { was.variables.get(name) })
       }
   }
 }

@@ -9,9 +9,9 @@ part proofs/turns
 import ./chopping { ChoppedJob, piece_is_in_place }
 import ./expressions { Expression, Kinds, Name, Stuck }
 import ./jobs { Mode, Step, footprint }
+import ./last_uses { are_last_uses_of, forget, is_needed }
 import ./ledger { Changes, Ending, Ledger, PieceEnd, Progress, has_advanced, is_overlay }
 import ./locks { Lock }
-import ./scratch { forget, is_needed, is_scratch_of }
 import ./typing { Typing, is_typed, scope_after, scope_at }
 import ./values { Kind, Value }
 
@@ -64,7 +64,7 @@ spec fn is_supplied(
 pub spec fn can_go_on(ledger: Ledger, typing: Typing) -> Bool {
   typing.allows(ledger.records) and every progress in ledger.open_jobs() {
     typing.admits(progress.job.steps(), progress.job.steps().size)
-      and is_scratch_of(progress.scratch, progress.job)
+      and are_last_uses_of(progress.last_uses, progress.job)
       and is_supplied(progress, 0, Changes {}, ledger.records, typing)
   }
 }
@@ -80,13 +80,14 @@ spec fn Attempt.fits(self, progress: Progress, records: Map<Text, Value>, typing
   typing.allows(@changes.records)
     and is_supplied(progress, @steps_done, @changes, records, typing)
     and shares_only_numbers(@needs, typing)
-    and @replaces_spent(progress)
+    and @replaces_forgotten(progress)
 }
 
-// The commit will forget what these steps have spent. If any of it is read later, it was set again.
-spec fn Attempt.replaces_spent(self, progress: Progress) -> Bool {
+// The commit will forget each variable that these steps were the last to use. If one is read later,
+// it was set again.
+spec fn Attempt.replaces_forgotten(self, progress: Progress) -> Bool {
   every variable: Text {
-    if progress.scratch.spends(progress.pieces_done, @steps_done, variable)
+    if progress.last_uses.has(progress.pieces_done, @steps_done, variable)
         and is_needed(progress.job.steps(), position_of(progress, @steps_done), variable) {
       @changes.variables.has(variable)
     }
@@ -192,7 +193,7 @@ fn Scheduler.run_next_step(edit self, job: Size, piece: Size, edit ledger: Ledge
 
   gives_up = view.run(step, edit attempt.changes)
   spec ran = attempt.changes
-  forget(edit attempt.changes.variables, progress.scratch.spent_at(piece, attempt.steps_done))
+  forget(edit attempt.changes.variables, progress.last_uses.at_step(piece, attempt.steps_done))
   attempt.steps_done += 1
   prove every typing: Typing {
     if (old self).is_typed(old ledger, typing) and not gives_up {

@@ -53,7 +53,7 @@ pub fn Store.take_turn(edit self, edit scheduler: Scheduler) -> Turn {
 
   turn = scheduler.take_turn(edit @ledger) catch _ { panic("an admitted step never gets stuck") }
   if turn.event is :ran(_, some(end)) {
-    @unsaved.add(end, @ledger.open_jobs()[end.job].spent_by(end.piece))
+    @unsaved.add(end, @ledger.open_jobs()[end.job].forgotten_by(end.piece))
   }
 
   turn

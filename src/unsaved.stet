@@ -14,8 +14,8 @@ pub type Unsaved {
 
 pub fn Unsaved.new() -> Unsaved { Unsaved {} }
 
-// `spent` has the variables that the ledger forgets if the piece commits.
-pub fn Unsaved.add(edit self, end: PieceEnd, spent: [Text]) {
+// `forgotten` has the variables that the ledger forgets if the piece commits.
+pub fn Unsaved.add(edit self, end: PieceEnd, forgotten: [Text]) {
   if end.ending is :committed(changes) {
     for record, _ in changes.records {
       if @record_setters.get(record) is some(setter) {
@@ -25,9 +25,9 @@ pub fn Unsaved.add(edit self, end: PieceEnd, spent: [Text]) {
       @record_setters[record] = @ends.size
     }
 
-    for variable in spent { @drop_variable(end.job, variable) }
+    for variable in forgotten { @forget(end.job, variable) }
     for variable, _ in changes.variables {
-      @drop_variable(end.job, variable)
+      @forget(end.job, variable)
       @variable_setters[(end.job, copy variable)] = @ends.size
     }
   }
@@ -35,7 +35,7 @@ pub fn Unsaved.add(edit self, end: PieceEnd, spent: [Text]) {
   @ends.push(end)
 }
 
-fn Unsaved.drop_variable(edit self, job: Size, variable: Text) {
+fn Unsaved.forget(edit self, job: Size, variable: Text) {
   setter = @variable_setters.get((job, copy variable)) else return
   _ = changes_of(edit @ends[setter]).variables.swap_remove(variable)
 }

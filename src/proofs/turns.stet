@@ -84,9 +84,10 @@ proof fn step_keeps_types(
   require was.fits(progress, records, typing), now.steps_done == was.steps_done + 1
   require identical(now.needs, was.needs)
   require has_run(piece[was.steps_done], scope, was.changes, ran)
-  require is_scratch_of(progress.scratch, progress.job), identical(now.changes.records, ran.records)
+  require are_last_uses_of(progress.last_uses, progress.job),
+    identical(now.changes.records, ran.records)
   require every variable: Text {
-    progress.scratch.spent_at(progress.pieces_done, was.steps_done).has(variable)
+    progress.last_uses.at_step(progress.pieces_done, was.steps_done).has(variable)
       or now.changes.variables.get(variable) == ran.variables.get(variable)
   }
 

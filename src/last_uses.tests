@@ -6,7 +6,7 @@ import ./machine { printed, with_tool }
 import ./scheduler { Scheduler, work_under_way }
 import ./stories { Story }
 
-test "a variable that's still to be read is kept across a stop, though later ones are spent"
+test "a variable that's still to be read is kept across a stop, though later ones are forgotten"
     with scenarios {
   var source = "batch drafts\njob report\nset report = \"\"\n"
   for n in 0..3 {
