@@ -65,7 +65,9 @@ test "a text has holes and escapes" {
 }
 
 test "variables aren't among the records that an expression reads" {
-  expect parse(`a + fee * "{b}"`).records() == ["a", "b"]
+  expression = parse(`a + fee * "{b}"`)
+  expect expression.names_read(:records) == ["a", "b"]
+  expect expression.names_read(:variables) == ["fee"]
 }
 
 test "what couldn't be evaluated has no kind" {

@@ -9,6 +9,15 @@ import ./values { Kind, Value }
 // A record is shared with other jobs, and a variable belongs to one job.
 pub type Name = record(Text) | variable(Text)
 
+pub type Namespace = records | variables
+
+pub spec fn Namespace.name_of(self, text: Text) -> Name {
+  match self {
+    :records => :record(text)
+    :variables => :variable(text)
+  }
+}
+
 pub type Divisor = big.Integer where not it.is_zero()
 
 pub type Term =
@@ -44,16 +53,14 @@ pub spec fn Expression.loads(self, name: Name) -> Bool {
 
 pub fn Expression.may_divide_by_zero(self) -> Bool { @terms.any(term => term is :divide) }
 
-pub fn Expression.records(self) -> List<Text> {
-  claim every record: Text { result.has(record) == @loads(:record(record)) }
+pub fn Expression.names_read(self, namespace: Namespace) -> List<Text> {
+  claim every name: Text { result.has(name) == @loads(namespace.name_of(name)) }
 
-  @terms.filter_map(term => if term is :load(:record(record)) { record } else { none })
-}
-
-pub fn Expression.variables(self) -> List<Text> {
-  claim every variable: Text { result.has(variable) == @loads(:variable(variable)) }
-
-  @terms.filter_map(term => if term is :load(:variable(variable)) { variable } else { none })
+  @terms.filter_map(term => match term {
+    :load(:record(name)) if namespace is :records => name
+    :load(:variable(name)) if namespace is :variables => name
+    else => none
+  })
 }
 
 // Returns the kind of the expression's value, given the kind of each name that exists.

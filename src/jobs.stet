@@ -1,6 +1,6 @@
 // A batch of jobs, as the operator wrote it.
 import ./contributions { Contribution }
-import ./expressions { Expression, Name }
+import ./expressions { Expression, Name, Namespace }
 
 pub data Batch { name: Text, jobs: List<Job> }
 
@@ -131,7 +131,7 @@ fn add_uses(edit modes: Map<Text, Mode>, step: Step) {
     modes.get(record) == merged((old modes).get(record), step.use_of(record))
   }
 
-  reads = step.records_read()
+  reads = step.names_read(:records)
   for done, name in reads {
     invariant every record: Text {
       modes.get(record)
@@ -157,20 +157,12 @@ fn add_use(edit modes: Map<Text, Mode>, record: Text, mode: Mode) {
   if so_far != mode { so_far = :write }
 }
 
-fn Step.records_read(self) -> List<Text> {
-  claim every record: Text { result.has(record) == @reads(record) }
+pub fn Step.names_read(self, namespace: Namespace) -> List<Text> {
+  claim every name: Text { result.has(name) == @loads(namespace.name_of(name)) }
 
   match @action {
-    :set_record(_, value) | :set_variable(_, value) | :contribute(_, _, value) => value.records()
-    :give_up_if(left, _, right) => left.records() + right.records()
-  }
-}
-
-pub fn Step.variables_read(self) -> List<Text> {
-  claim every variable: Text { result.has(variable) == @loads(:variable(variable)) }
-
-  match @action {
-    :set_record(_, value) | :set_variable(_, value) | :contribute(_, _, value) => value.variables()
-    :give_up_if(left, _, right) => left.variables() + right.variables()
+    :set_record(_, value) | :set_variable(_, value) | :contribute(_, _, value) =>
+      value.names_read(namespace)
+    :give_up_if(left, _, right) => left.names_read(namespace) + right.names_read(namespace)
   }
 }

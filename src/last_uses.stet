@@ -65,7 +65,7 @@ pub fn LastUses.new(job: ChoppedJob) -> LastUses {
       }
 
       proof piece_is_in_place(job, piece, index)
-      reads = step.variables_read()
+      reads = step.names_read(:variables)
       var forgotten = reads.filter(variable => not needed.has(variable))
       if step.action is :set_variable(variable, _) {
         if not needed.has(variable) { forgotten.push(variable) }
