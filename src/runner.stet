@@ -83,6 +83,7 @@ pub fn drive<E>(edit store: Store, options: RunOptions, print: fn(Str) fails E) 
 
   var scheduler = Scheduler(store.ledger), ended = 0, trace = ""
   while not scheduler.is_done() and ended != options.stop_after {
+    invariant store.unsaved_count() < options.sync_every
     invariant every typing: Typing {
       if can_go_on(old store.ledger, typing) {
         scheduler.is_typed(store.ledger, typing) and Scheduler.take_turn never failed

@@ -63,6 +63,8 @@ pub fn Store.unsaved_count(self) -> Size { @unsaved.ends.size }
 
 // Makes every piece that has ended durable, with one sync.
 pub fn Store.save(edit self) {
+  claim if succeeds { @unsaved_count() == 0 }
+
   // No piece stops waiting unless the log has taken an entry.
   claim if @unsaved_count() != (old self).unsaved_count() { BlockingLog.append returned _ }
 
