@@ -2,39 +2,62 @@
 // a record with a value of the same kind, so it takes nothing from the others.
 part of scheduler
 
-// Each name in the scope that the step reads has a value of its kind.
-spec fn provides(
-  scope: Kinds,
-  step: Step,
+// Where a job is among its steps, once it's this many steps into its next piece.
+spec fn position_of(progress: Progress, steps_done: Int) -> Int {
+  progress.job.start_of(progress.pieces_done) + steps_done
+}
+
+// The names that it can count on there.
+spec fn scope_of(progress: Progress, steps_done: Int, typing: Typing) -> Kinds {
+  scope_at(progress.job.steps(), position_of(progress, steps_done), typing.stored)
+}
+
+// Each of those has a value of its kind, unless it's a variable that the job won't read again.
+spec fn is_supplied(
+  progress: Progress,
+  steps_done: Int,
   changes: Changes,
-  variables: Map<Text, Value>,
   records: Map<Text, Value>,
+  typing: Typing,
 ) -> Bool {
-  every name, kind in scope.of {
-    if step.loads(name) { look_up(name, changes, variables, records)?.kind() == kind }
+  every name, kind in scope_of(progress, steps_done, typing).of {
+    (name is :variable(variable)
+        and not is_needed(progress.job.steps(), position_of(progress, steps_done), variable))
+      or look_up(name, changes, progress.variables, records)?.kind() == kind
   }
 }
 
-// The step has given the name that it sets a value of its kind, and has left the others alone.
-spec fn has_run(step: Step, scope: Kinds, was: Changes, now: Changes) -> Bool {
-  match step.action {
-    :set_record(record, value) | :contribute(record, _, value) => identical(
-      now.variables, was.variables,
-    ) and is_set(record, value.kind_in(scope), was.records, now.records)
-    :set_variable(variable, value) => identical(now.records, was.records)
-      and is_set(variable, value.kind_in(scope), was.variables, now.variables)
-    :give_up_if(_, _, _) => identical(now, was)
+// Every job's steps are typed, and the ledger has all that its next piece counts on.
+pub spec fn can_go_on(ledger: Ledger, typing: Typing) -> Bool {
+  typing.allows(ledger.records) and every progress in ledger.open_jobs() {
+    typing.admits(progress.job.steps(), progress.job.steps().size)
+      and are_last_uses_of(progress.last_uses, progress.job)
+      and is_supplied(progress, 0, Changes {}, ledger.records, typing)
   }
 }
 
-spec fn is_set(name: Text, kind: Kind?, was: Map<Text, Value>, now: Map<Text, Value>) -> Bool {
-  now.get(name)?.kind() == kind
-    and every other: Text { other == name or now.get(other) == was.get(other) }
+// So do the pieces that are under way. It doesn't matter which jobs are ready, or in what order.
+pub spec fn Scheduler.is_typed(self, ledger: Ledger, typing: Typing) -> Bool {
+  can_go_on(ledger, typing) and every job, attempt in @attempts {
+    ledger.open_jobs().get(job) is some(progress) and attempt.fits(progress, ledger.records, typing)
+  }
 }
 
-spec fn shares_only_numbers(needs: Map<Text, Mode>, typing: Typing) -> Bool {
-  every record, mode in needs {
-    if mode is :contribute(_) { typing.settled.get(record) == Kind.number }
+spec fn Attempt.fits(self, progress: Progress, records: Map<Text, Value>, typing: Typing) -> Bool {
+  typing.allows(@changes.records)
+    and is_supplied(progress, @steps_done, @changes, records, typing)
+    and shares_only_numbers(@needs, typing)
+    and @replaces_forgotten(progress)
+}
+
+// The commit will forget each variable that these steps were the last to use. If one is read later,
+// it was set again.
+spec fn Attempt.replaces_forgotten(self, progress: Progress) -> Bool {
+  every variable: Text {
+    if progress.last_uses.has(progress.pieces_done, @steps_done, variable)
+        and is_needed(progress.job.steps(), position_of(progress, @steps_done), variable) {
+      @changes.variables.has(variable)
+    }
   }
 }
 
@@ -102,10 +125,6 @@ proof fn step_keeps_types(
         or is_needed(progress.job.steps(), position_of(progress, was.steps_done), variable)
     }
   }
-}
-
-spec fn has_same_kinds(was: Map<Text, Value>, now: Map<Text, Value>) -> Bool {
-  every record: Text { now.get(record)?.kind() == was.get(record)?.kind() }
 }
 
 // The attempts differ at most in the locks that they have.
