@@ -114,68 +114,102 @@ fn Scheduler.run_next_step(edit self, job: Size, piece: Size, edit ledger: Ledge
   edit attempt = @attempts[job]
   progress = ledger.open_jobs()[job]
   steps = progress.job.pieces[piece]
-  step = steps[attempt.steps_done]
-  line = step.line
-  view = View { job, progress, records: ledger.records, locks: @locks }
-  spec before = attempt
-  prove every typing: Typing {
-    if (old self).is_typed(old ledger, typing) {
-      is_typed(step.action, scope_of(progress, attempt.steps_done, typing), typing.settled)
-        and provides(
-          scope_of(progress, attempt.steps_done, typing),
-          step,
-          attempt.changes,
-          progress.variables,
-          ledger.records,
-        )
-    }
-  } by {
-    next_step_is_typed(progress, attempt, ledger.records, typing)
-  }
-
-  gives_up = view.run(step, edit attempt.changes)
-  spec ran = attempt.changes
-  forget(edit attempt.changes.variables, progress.last_uses.at_step(piece, attempt.steps_done))
-  attempt.steps_done += 1
-  prove every typing: Typing {
-    if (old self).is_typed(old ledger, typing) and not gives_up {
-      attempt.fits(progress, ledger.records, typing)
-    }
-  } by {
-    step_keeps_types(progress, before, ran, attempt, ledger.records, typing)
-  }
-
+  line = steps[attempt.steps_done].line
+  gives_up = attempt.run_step(View { job, progress, records: ledger.records, locks: @locks })
   if not gives_up and attempt.steps_done < steps.size {
     @ready.push_back(job)
     return :ran(line, none)
   }
 
-  spec finished = attempt
-  Attempt { needs, changes, .. } = @attempts.swap_remove(job) else panic("it has just run")
-  ending: Ending = if gives_up {
-    :gave_up(line)
-  } else {
-    :committed(settle(changes, needs, ledger.records))
+  finished = @attempts.swap_remove(job) else panic("it has just run")
+  gave_up_at = if gives_up { line } else { none }
+  :ran(line, @end_piece(job, finished, gave_up_at, edit ledger))
+}
+
+// Runs the piece's next step, and forgets the variables that it was the last to use. Returns true
+// if the job gives up.
+fn Attempt.run_step(edit self, view: View) -> Bool {
+  claim if succeeds and result { view.progress.pieces_done == 0 }
+  claim every typing: Typing {
+    if is_typed_job(view.progress, typing)
+        and typing.allows(view.records)
+        and (old self).fits(view.progress, view.records, typing) {
+      succeeds and (result or @fits(view.progress, view.records, typing))
+    }
   }
 
-  end = PieceEnd { job, piece, ending }
+  progress = view.progress
+  step = progress.job.pieces[progress.pieces_done][@steps_done]
+  prove every typing: Typing {
+    if is_typed_job(progress, typing) and @fits(progress, view.records, typing) {
+      can_run(step, self, progress, view.records, typing)
+    }
+  } by {
+    next_step_is_typed(progress, self, view.records, typing)
+  }
+
+  gives_up = view.run(step, edit @changes)
+  spec ran = @changes
+  forget(edit @changes.variables, progress.last_uses.at_step(progress.pieces_done, @steps_done))
+  @steps_done += 1
+  prove every typing: Typing {
+    if is_typed_job(progress, typing)
+        and typing.allows(view.records)
+        and (old self).fits(progress, view.records, typing)
+        and not gives_up {
+      @fits(progress, view.records, typing)
+    }
+  } by {
+    step_keeps_types(progress, old self, ran, self, view.records, typing)
+  }
+
+  gives_up
+}
+
+// Commits the job's piece, or records that it gave up, and lets the waiting jobs go on. The attempt
+// is no longer among the scheduler's.
+fn Scheduler.end_piece(
+  edit self,
+  job: Size,
+  take attempt: Attempt,
+  gave_up_at: Int?,
+  edit ledger: Ledger,
+) -> PieceEnd {
+  proved require not @attempts.has(job)
+  claim every typing: Typing {
+    if (old self).is_typed(old ledger, typing)
+        and (gave_up_at is not none or (old attempt).is_complete(job, old ledger, typing)) {
+      succeeds and @is_typed(ledger, typing)
+    }
+  }
+
+  spec finished = attempt
+  Attempt { needs, changes, .. } = take attempt
+  ending: Ending = match gave_up_at {
+    some(line) => :gave_up(line)
+    none => :committed(settle(changes, needs, ledger.records))
+  }
+
+  end = PieceEnd { job, piece: ledger.open_jobs()[job].pieces_done, ending }
   ledger.end_piece(end) catch _ { panic("a job only attempts its next piece") }
   prove every typing: Typing {
-    if (old self).is_typed(old ledger, typing) { @is_typed(ledger, typing) }
+    if (old self).is_typed(old ledger, typing)
+        and (gave_up_at is not none or finished.is_complete(job, old ledger, typing)) {
+      @is_typed(ledger, typing)
+    }
   } by {
     ending_keeps_types(self, old ledger, ledger, end, finished, typing)
   }
 
-  for record, _ in needs {
-    invariant every typing: Typing {
-      if (old self).is_typed(old ledger, typing) { @is_typed(ledger, typing) }
-    }
-
-    @release(job, record)
-  }
-
+  @release_all(job, needs)
   if not ledger.open_jobs()[job].is_over() { @ready.push_back(job) }
-  :ran(line, end)
+  end
+}
+
+fn Scheduler.release_all(edit self, job: Size, needs: Map<Text, Mode>) {
+  claim has_same_work(old @attempts, @attempts)
+
+  for record, _ in needs { @release(job, record) }
 }
 
 fn Scheduler.release(edit self, job: Size, record: Str) {

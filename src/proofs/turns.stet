@@ -27,12 +27,15 @@ spec fn is_supplied(
   }
 }
 
+spec fn is_typed_job(progress: Progress, typing: Typing) -> Bool {
+  typing.admits(progress.job.steps(), progress.job.steps().size)
+    and are_last_uses_of(progress.last_uses, progress.job)
+}
+
 // Every job's steps are typed, and the ledger has all that its next piece counts on.
 pub spec fn can_go_on(ledger: Ledger, typing: Typing) -> Bool {
   typing.allows(ledger.records) and every progress in ledger.open_jobs() {
-    typing.admits(progress.job.steps(), progress.job.steps().size)
-      and are_last_uses_of(progress.last_uses, progress.job)
-      and is_supplied(progress, 0, Changes {}, ledger.records, typing)
+    is_typed_job(progress, typing) and is_supplied(progress, 0, Changes {}, ledger.records, typing)
   }
 }
 
@@ -61,6 +64,26 @@ spec fn Attempt.replaces_forgotten(self, progress: Progress) -> Bool {
   }
 }
 
+// The step is typed where the attempt has got to, and has all that it reads.
+spec fn can_run(
+  step: Step,
+  attempt: Attempt,
+  progress: Progress,
+  records: Map<Text, Value>,
+  typing: Typing,
+) -> Bool {
+  scope = scope_of(progress, attempt.steps_done, typing)
+  is_typed(step.action, scope, typing.settled)
+    and provides(scope, step, attempt.changes, progress.variables, records)
+}
+
+// The attempt has run all the steps of the job's next piece.
+spec fn Attempt.is_complete(self, job: Size, ledger: Ledger, typing: Typing) -> Bool {
+  ledger.open_jobs().get(job) is some(progress)
+    and progress.job.pieces.get(progress.pieces_done)?.size == @steps_done
+    and @fits(progress, ledger.records, typing)
+}
+
 spec fn contributes_to_numbers(steps: [Step], typing: Typing) -> Bool {
   every step in steps {
     if step.action is :contribute(record, _, _) { typing.settled.get(record) == Kind.number }
@@ -84,9 +107,7 @@ proof fn next_step_is_typed(
   require typing.admits(progress.job.steps(), progress.job.steps().size)
   require attempt.fits(progress, records, typing)
 
-  spec scope = scope_of(progress, attempt.steps_done, typing)
-  claim is_typed(piece[attempt.steps_done].action, scope, typing.settled)
-  claim provides(scope, piece[attempt.steps_done], attempt.changes, progress.variables, records)
+  claim can_run(piece[attempt.steps_done], attempt, progress, records, typing)
 
   piece_is_in_place(progress.job, progress.pieces_done, attempt.steps_done)
 }
