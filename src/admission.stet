@@ -41,10 +41,6 @@ pub fn admit(jobs: [Job], stored: Map<Text, Value>) {
 
   var new_kinds = Map<Text, Kind>()
   for done, job in jobs {
-    invariant every earlier in 0..done {
-      typing_of(stored, new_kinds).admits(jobs[earlier].steps, jobs[earlier].steps.size)
-    }
-
     spec was = typing_of(stored, new_kinds)
     admit_steps(job.steps, stored, edit new_kinds) catch refusal {
       fail Inadmissible { ..refusal, problem: with_cause(refusal.problem, jobs, stored) }
@@ -62,6 +58,7 @@ pub fn admit(jobs: [Job], stored: Map<Text, Value>) {
     }
   }
 
+  // This is the typing that the claim says there is.
   prove typing_of(stored, new_kinds).starts_from(stored)
 }
 

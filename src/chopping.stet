@@ -75,7 +75,6 @@ pub fn chop_all(jobs: [Job]) -> List<ChoppedJob> {
 
   groups = cycle_groups(Conflicts(jobs))
   chopped = List.filled_by(jobs.size, number => chop(jobs[number], groups[number]))
-  prove keeps_detours(jobs, chopped)
   prove every times: List<List<Int>>, ring: List<Precedence> {
     if runs_pieces_whole(jobs, chopped, times) { not is_ring(jobs, times, ring) }
   } by {

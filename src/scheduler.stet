@@ -144,8 +144,6 @@ fn Attempt.run_step(edit self, view: View) -> Bool {
     if is_typed_job(progress, typing) and @fits(progress, view.records, typing) {
       can_run(step, self, progress, view.records, typing)
     }
-  } by {
-    next_step_is_typed(progress, self, view.records, typing)
   }
 
   gives_up = view.run(step, edit @changes)

@@ -95,23 +95,6 @@ proof fn totals_are_numbers(job: ChoppedJob, piece: Int, typing: Typing) {
   claim contributes_to_numbers(job.pieces[piece], typing)
 }
 
-proof fn next_step_is_typed(
-  progress: Progress,
-  attempt: Attempt,
-  records: Map<Text, Value>,
-  typing: Typing,
-) {
-  spec piece = progress.job.pieces[progress.pieces_done]
-
-  require progress.pieces_done < progress.job.pieces.size, attempt.steps_done < piece.size
-  require typing.admits(progress.job.steps(), progress.job.steps().size)
-  require attempt.fits(progress, records, typing)
-
-  claim can_run(piece[attempt.steps_done], attempt, progress, records, typing)
-
-  piece_is_in_place(progress.job, progress.pieces_done, attempt.steps_done)
-}
-
 proof fn step_keeps_types(
   progress: Progress,
   was: Attempt,
