@@ -43,6 +43,11 @@ test "a chain is found however far down a long job or a busy record's users it l
   }
 }
 
+test "stints grow by half or by a third" {
+  ends = List.filled_by(100, tries => Size(tries)).filter(ends_a_stint)
+  expect ends == [8, 12, 16, 24, 32, 48, 64, 96]
+}
+
 fn chain_in_first_job(source: Str, first: Size, last: Size) -> List<Conflict> {
   conflicts = Conflicts(parse_batch(source).jobs)
   var finder = Finder(conflicts)
