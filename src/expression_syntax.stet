@@ -28,13 +28,8 @@ pub fn parse_expression(edit input: Scanner, variables: Set<Text>) -> Expression
   var terms = List<Term>(), pending = List<Pending>()
   loop {
     parse_prefixes(edit input, edit pending)
-    if pending.last() is some(:operator(:divide, _)) and input.skip_to_token() is some('0'..='9') {
-      _ = pending.pop()  // Nothing that follows the digits can bind more tightly.
-      terms.push(:divide_by(parse_divisor(edit input)))
-    } else {
-      parse_operand(edit input, variables, edit terms)
-    }
-
+    is_divisor = pending.last() is some(:operator(:divide, _))
+    parse_operand(edit input, variables, is_divisor, edit terms)
     parse_suffixes(edit input, edit pending, edit terms)
     (term, precedence) = parse_operator(edit input) else break
     finish_operators(edit pending, precedence, edit terms)
@@ -58,19 +53,24 @@ fn parse_prefixes(edit input: Scanner, edit pending: List<Pending>) {
   }
 }
 
-fn parse_operand(edit input: Scanner, variables: Set<Text>, edit terms: List<Term>) {
+// A zero in digits straight after a `/` can only be a slip. Any other is found when its step runs.
+fn parse_operand(
+  edit input: Scanner,
+  variables: Set<Text>,
+  is_divisor: Bool,
+  edit terms: List<Term>,
+) {
   match input.skip_to_token() {
     some('"') => parse_template(edit input, variables, edit terms)
-    some('0'..='9') => terms.push(:constant(:number(parse_number(edit input))))
+    some('0'..='9') => {
+      start = input.offset()
+      number = parse_number(edit input)
+      if is_divisor and number.is_zero() { fail input.error_at(start, "can't divide by zero") }
+      terms.push(:constant(:number(number)))
+    }
     some(first) if first.is_letter() => terms.push(parse_load(edit input, variables))
     else => fail input.error("expected a number, a text or a name")
   }
-}
-
-// Reads the digits that come straight after a `/`.
-fn parse_divisor(edit input: Scanner) -> Divisor {
-  start = input.offset()
-  Divisor.of(parse_number(edit input)) else fail input.error_at(start, "can't divide by zero")
 }
 
 fn parse_suffixes(edit input: Scanner, edit pending: List<Pending>, edit terms: List<Term>) {
@@ -125,8 +125,9 @@ fn start_of_fixed_operand(terms: [Term]) -> Size? {
   none
 }
 
-// Returns none if the terms come to zero.
+// Returns none if the terms come to zero. Most are one number, which is quicker not to evaluate.
 fn fixed_divisor(terms: [Term]) -> Divisor? {
+  if terms is [:constant(:number(number))] { return Divisor.of(number) }
   value = Expression { terms }.evaluate(_ => none) catch _ { panic("they're only numbers") }
   some(:number(number)) = value else panic("they have no divisor that may be zero")
   Divisor.of(number)
