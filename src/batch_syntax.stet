@@ -1,10 +1,11 @@
 // Reads a batch's file, which has one heading or step on each line. README.md describes it.
 import scan { ParseError, Scanner }
 import ./contributions { Contribution }
-import ./expression_syntax { name_letters, parse_expression, parse_name }
+import ./expression_syntax { name_letters, parse_expression, parse_name, skip_template }
 import ./jobs { Action, Batch, Comparison, Job, Step }
 
 const title_letters = ascii_set_where(c => name_letters.has(c) or c == '-')
+const line_marks = ascii_set("#\"\\")
 const blanks = ascii_set(" \t\r")
 
 pub data SyntaxError { line: Int, message: Text }
@@ -46,22 +47,26 @@ pub fn parse_batch(source: Str) -> Batch {
 }
 
 // An editor may show what follows a carriage return as a new line, though it's still in a comment.
-fn hides_a_line(line: [u8]) -> Bool {
+fn hides_a_line(line: Str) -> Bool {
   if not line.has('\r') { return false }
   (_, some(rest)) = comment_in(line).cut('\r') else return false
-  not rest.all(byte => blanks.has(byte))
+  not rest.bytes.all(byte => blanks.has(byte))
 }
 
-// A comment begins at the first # that's outside a text.
-fn comment_in(line: [u8]) -> [u8] {
-  var is_in_text = false, is_escaped = false
-  for at, byte in line {
-    if byte == '#' and not is_in_text { return line[at..] }
-    if byte == '"' and not is_escaped { is_in_text = not is_in_text }
-    is_escaped = byte == '\\' and not is_escaped
+// A comment begins at the first # that's outside a text. The parser can't be asked where that is,
+// since a hidden line is reported even if the parser would have stopped at an earlier mistake.
+fn comment_in(line: Str) -> Str {
+  var input = scan.new(line)
+  loop {
+    _ = input.eat_until_one_of(line_marks)
+    if input.eat("\"") {
+      skip_template(edit input)
+    } else if input.eat("\\") {
+      _ = input.eat("\"") or input.eat("\\")  // A stray \" doesn't begin a text.
+    } else {
+      return input.rest
+    }
   }
-
-  []
 }
 
 fn Parser.parse_line(edit self, edit input: Scanner, line: Int) {

@@ -11,6 +11,9 @@ const template_marks = ascii_set("\"\\\{")
 // An operator that's waiting for its right side, or an open parenthesis.
 type Pending = parenthesis | operator(term: Term, precedence: Int)
 
+// What comes after a run of plain characters in a template, which is a text in quotes.
+type Mark = escape(Char?) | hole | closing_quote | end_of_line
+
 const sum_precedence = 1
 const product_precedence = 2
 const sign_precedence = 3
@@ -149,10 +152,10 @@ fn parse_template(edit input: Scanner, variables: Set<Text>, edit terms: List<Te
   input.expect_token("\"")
   first = terms.size
   loop {
-    literal = parse_literal(edit input)
+    (literal, mark) = parse_literal(edit input)
     if not literal.is_empty() { terms.push(:constant(:text(Passage(literal)))) }
-    if input.eat("\"") { break }
-    if not input.eat("\{") { fail input.error("expected \" to end the text") }
+    if mark is :closing_quote { break }
+    if mark is :end_of_line { fail input.error("expected \" to end the text") }
     terms.push(parse_load(edit input, variables))
     input.expect_token("}")
   }
@@ -160,17 +163,31 @@ fn parse_template(edit input: Scanner, variables: Set<Text>, edit terms: List<Te
   terms.push(:join(terms.size - first))
 }
 
-// Reads a template as far as its next hole or its end.
-fn parse_literal(edit input: Scanner) -> Text {
+// Reads a template up to and including its next mark that isn't an escape.
+fn parse_literal(edit input: Scanner) -> (Text, Mark) {
   var literal = ""
   loop {
     literal.add(input.eat_until_one_of(template_marks))
     start = input.offset()
-    if not input.eat("\\") { return literal }
-    match input.next() {
-      some('n') => literal.push('\n')
-      some(mark) if mark is '"' | '\\' | '{' => literal.push_char(mark)
-      else => fail input.error_at(start, `expected \n, \", \\ or \{`)
+    match eat_mark(edit input) {
+      :escape(some('n')) => literal.push('\n')
+      :escape(some(escaped)) if escaped is '"' | '\\' | '{' => literal.push_char(escaped)
+      :escape(_) => fail input.error_at(start, `expected \n, \", \\ or \{`)
+      mark => return (literal, mark)
     }
   }
+}
+
+// Goes from just after a template's opening quote to its end, whatever mistakes it has.
+pub fn skip_template(edit input: Scanner) {
+  loop {
+    _ = input.eat_until_one_of(template_marks)
+    if eat_mark(edit input) is :closing_quote | :end_of_line { return }
+  }
+}
+
+fn eat_mark(edit input: Scanner) -> Mark {
+  if input.eat("\"") { return :closing_quote }
+  if input.eat("\{") { return :hole }
+  if input.eat("\\") { :escape(input.next()) } else { :end_of_line }
 }
