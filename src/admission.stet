@@ -29,8 +29,8 @@ pub fn Problem.message(self) -> Text {
 }
 
 // A job can only count on the stored records and on its own earlier steps, since any other job may
-// run after it or give up.
-type Scope { stored: read Map<Text, Value>, own: Map<Name, Kind> = Map() }
+// run after it or give up. `batch` is only there to explain a refusal.
+type Scope { batch: [Job], stored: read Map<Text, Value>, own: Map<Name, Kind> = Map() }
 
 pub fn admit(jobs: [Job], stored: Map<Text, Value>) {
   claim if succeeds {
@@ -42,10 +42,7 @@ pub fn admit(jobs: [Job], stored: Map<Text, Value>) {
   var new_kinds = Map<Text, Kind>()
   for done, job in jobs {
     spec was = typing_of(stored, new_kinds)
-    admit_steps(job.steps, stored, edit new_kinds) catch refusal {
-      fail Inadmissible { ..refusal, problem: with_cause(refusal.problem, jobs, stored) }
-    }
-
+    admit_steps(job.steps, jobs, stored, edit new_kinds)
     prove every earlier in 0..done {
       typing_of(stored, new_kinds).admits(jobs[earlier].steps, jobs[earlier].steps.size)
     } by {
@@ -62,28 +59,18 @@ pub fn admit(jobs: [Job], stored: Map<Text, Value>) {
   prove typing_of(stored, new_kinds).starts_from(stored)
 }
 
-// When a new record is both contributed to and made a text, either step may be the mistake.
-fn with_cause(problem: Problem, jobs: [Job], stored: Map<Text, Value>) -> Problem {
-  :changed_kind(record, :number) = problem else return problem
-  if stored.has(record) { return problem }
-  for job in jobs {
-    for step in job.steps {
-      if step.action is :contribute(total, _, _) and total == record {
-        return :total_made_text(record, step.line)
-      }
-    }
-  }
-
-  problem
-}
-
-fn admit_steps(steps: [Step], stored: Map<Text, Value>, edit new_kinds: Map<Text, Kind>) {
+fn admit_steps(
+  steps: [Step],
+  batch: [Job],
+  stored: Map<Text, Value>,
+  edit new_kinds: Map<Text, Kind>,
+) {
   claim if succeeds { typing_of(stored, new_kinds).admits(steps, steps.size) }
   claim if succeeds {
     extends(typing_of(stored, old new_kinds), typing_of(stored, new_kinds))
   }
 
-  var scope = Scope { stored }
+  var scope = Scope { batch, stored }
   for done, step in steps {
     invariant identical(scope.stored, stored)
       and scope.matches(scope_at(steps, done, record_kinds(stored)))
@@ -126,10 +113,33 @@ fn Scope.check(edit self, action: Action, edit new_kinds: Map<Text, Kind>) {
       kind = @kind_of(value)
       if action is :contribute(_, _, _) and kind is :text { fail Problem.text_contributed }
       settled = @stored.get(record)?.kind() else new_kinds.get_or_insert(record, kind)
-      if kind != settled { fail Problem.changed_kind(record, settled) }
+      if kind != settled { fail @wrong_kind(record, settled) }
       @own[:record(record)] = kind
     }
   }
+}
+
+// When a new record is both contributed to and made a text, either step may be the mistake, so the
+// refusal names both. The contribution may be a step that hasn't been checked yet.
+fn Scope.wrong_kind(self, record: Text, settled: Kind) -> Problem {
+  if settled is :number
+      and not @stored.has(record)
+      and first_contribution(@batch, record) is some(line) {
+    :total_made_text(record, line)
+  } else {
+    :changed_kind(record, settled)
+  }
+}
+
+// The line of the first step that adds to the record, raises it or lowers it.
+fn first_contribution(batch: [Job], record: Text) -> Int? {
+  for job in batch {
+    for step in job.steps {
+      if step.action is :contribute(total, _, _) and total == record { return step.line }
+    }
+  }
+
+  none
 }
 
 fn Scope.kind_of(self, expression: Expression) -> Kind {
