@@ -79,6 +79,8 @@ fn Store.append_unsaved(edit self) {
 }
 
 pub fn Store.finish(edit self) {
+  claim if succeeds { @unsaved_count() == 0 }
+
   @append_unsaved()
   @save_receipts()  // A reader may report the batch as soon as the log says that it's finished.
   @record(:finished)
