@@ -6,8 +6,8 @@ expect_equal() {
 }
 
 # kill_night TIMES LINES
-# Runs the batch in the file `night` on the store db, and kills each run once it has traced that many
-# lines. It can't get far beyond them, since it waits for room in the pipe.
+# Runs the batch in the file `night` on the store db, and kills each run once it has traced that
+# many lines. It can't get far beyond them, since it waits for room in the pipe.
 kill_night() {
   mkfifo trace
   for _ in $(seq "$1"); do
